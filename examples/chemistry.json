@@ -1,0 +1,3 @@
+{
+  "exhaust_capacity_lps": 1200
+}

@@ -1,0 +1,75 @@
+// The Modbus TCP wire format. A frame is a header and then a PDU, which is a function code and its
+// data. Nothing here knows what the registers mean.
+
+pub const header_size = 7
+
+const max_pdu_size = 253
+const max_read_count = 125
+const exception_flag: u8 = 0x80
+
+type PduSize = Int where 1 <= it <= max_pdu_size
+
+pub data Header { transaction: u16, unit: u8, pdu_size: PduSize }
+
+pub type Request = read_holding(start: u16, count: u16)
+
+pub table Exception | code: u8 {
+  illegal_function  | 1
+  illegal_address   | 2
+  illegal_value     | 3
+}
+
+// Returns none if the bytes can't begin a Modbus TCP frame.
+pub fn parse_header(bytes: [u8]) -> Header? {
+  protocol = try bytes.be16(2)
+  if protocol != 0 { return none }
+
+  length = Int(try bytes.be16(4))  // This counts the unit's byte too.
+  Header {
+    transaction: try bytes.be16(0),
+    unit: try bytes.get(6),
+    pdu_size: try PduSize.of(length - 1),
+  }
+}
+
+pub fn parse_request(function: u8, body: [u8]) -> Request fails Exception {
+  match function {
+    3 => :read_holding(word_at(body, 0), read_count(body))
+    else => fail Exception.illegal_function
+  }
+}
+
+fn word_at(body: [u8], offset: Int) -> u16 fails Exception {
+  body.be16(offset) else fail Exception.illegal_value
+}
+
+fn read_count(body: [u8]) -> u16 fails Exception {
+  count = word_at(body, 2)
+  if body.size != 4 or not 1 <= count <= max_read_count { fail Exception.illegal_value }
+  count
+}
+
+pub fn read_reply(function: u8, values: [u16]) -> List<u8> {
+  require values.size <= max_read_count
+
+  var pdu: List<u8> = [function, u8(2 * values.size)]
+  for value in values { pdu.put_be16(value) }
+  pdu
+}
+
+pub fn exception_reply(function: u8, exception: Exception) -> List<u8> {
+  [function | exception_flag, exception.code]
+}
+
+// Returns the frame that answers the request that had this header.
+pub fn Header.frame_reply(self, pdu: [u8]) -> List<u8> {
+  require pdu.size <= max_pdu_size
+
+  var frame = List<u8>()
+  frame.put_be16(@transaction)
+  frame.put_be16(0)
+  frame.put_be16(u16(pdu.size + 1))
+  frame.push(@unit)
+  frame.extend(pdu)
+  frame
+}

@@ -1,0 +1,8 @@
+// The state of the simulated suite.
+import ./suite { Suite }
+
+pub type Simulation { pub readonly exhaust_capacity: u16 }
+
+pub fn Simulation.new(suite: Suite) -> Simulation {
+  Simulation { exhaust_capacity: suite.exhaust_capacity_lps }
+}
