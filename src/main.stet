@@ -9,8 +9,8 @@ import settings
 import shared_state
 import tasks
 import server/listener
+import ./description { Description }
 import ./simulation { Simulation }
-import ./suite { Suite }
 import ./talk { Shared }
 
 data Options is cli.Cli {
@@ -21,7 +21,7 @@ data Options is cli.Cli {
 // The exit code is 2 for a bad option or description, and 1 for any other failure.
 fn main() {
   Options { listen: address, suite: file } = cli.read<Options>("fume-suite")
-  with Shared = shared_state.new(Simulation(settings.json_file<Suite>(file.path()))) {
+  with Shared = shared_state.new(load(file.path())) {
     has_listened = listener.serve(
       address.host,
       address.port,
@@ -32,4 +32,9 @@ fn main() {
     )
     if not has_listened { tasks.quit(1) }
   }
+}
+
+fn load(file: Path) -> Simulation fails settings.Invalid {
+  described = settings.json_file<Description>(file)
+  Simulation(described.to_suite()) catch reason { fail settings.invalid("--suite", "{reason}") }
 }

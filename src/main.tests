@@ -1,7 +1,7 @@
 // These tests run the real main on a simulated network and clock, with the example suite.
 import server/scenarios { checkpoint, send_sigterm, wait, write_bytes }
+import ./fixtures { example }
 
-const example: [u8] = embed "../examples/chemistry.json"
 const arguments: [Str] = ["--listen", "127.0.0.1:8090", "--suite", "suite.json"]
 
 fn with_server(scenario: fn()) {
@@ -77,4 +77,19 @@ test "a shutdown doesn't wait for an idle client" with scenarios {
     expect since.exit_codes() == [0]
     expect checkpoint().at - since.at < 1000
   })
+}
+
+fn expect_no_start(described: [u8], message: Str) {
+  scenarios.run(main, autostart: false, files: [("suite.json", described)], () => {
+    result = scenarios.run_command(arguments.join(" "))
+    expect result.exit_code == 2 and result.stderr.contains(message)
+  })
+}
+
+test "a mistake in the description stops the server from starting" with scenarios {
+  expect_no_start(example.replace(`"room": "prep"`, `"room": "attic"`), "no room named attic")
+}
+
+test "a misspelled field can't leave a doorway unprotected" with scenarios {
+  expect_no_start(example.replace("protected", "protectd"), "protectd")
 }

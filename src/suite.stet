@@ -1,4 +1,49 @@
-// The fixed facts about a suite of laboratories.
-import json { Json }
+// The fixed facts about a suite of laboratories. A room, a doorway or a hood is known by its
+// position in the suite's list of them.
 
-pub data Suite is Json { exhaust_capacity_lps: u16 }
+pub type LitersPerSecond = u16
+pub type Decipascals = i16  // Tenths of a pascal, relative to the air outside the suite.
+
+// These ranges are several times any real hood's, and keep its exhaust within one register.
+pub type HoodWidth = Int where 1 <= it <= 10_000
+pub type SashHeight = Int where 0 <= it <= 3_000
+pub type MetersPerSecond = Decimal(2)
+pub type FaceVelocity = MetersPerSecond where 0.01 <= it <= 2
+
+// Every door leaks a little, since a sealed room would have no steady pressure.
+pub type GapArea = u16 where it >= 1
+
+pub type Space = outside | room(Size)
+
+pub data Room {
+  name: Text,
+  initial_setpoint: Decipascals,
+  min_supply: LitersPerSecond,
+  max_supply: LitersPerSecond,
+  general_exhaust: LitersPerSecond,  // This is constant, and doesn't use the hoods' capacity.
+} where min_supply <= max_supply
+
+pub data Doorway {
+  name: Text,
+  clean: Space,
+  dirty: Space,
+  gap_cm2: GapArea,
+  door_cm2: u16,  // The area that opening the door adds to the gap.
+  is_protected: Bool,
+}
+
+pub data Hood {
+  name: Text,
+  room: Size,
+  width_mm: HoodWidth,
+  max_sash_mm: SashHeight,
+  face_velocity: FaceVelocity,
+  min_exhaust: LitersPerSecond,
+}
+
+pub data Suite {
+  initial_exhaust_capacity: LitersPerSecond,
+  rooms: List<Room>,
+  doorways: List<Doorway>,
+  hoods: List<Hood>,
+}
