@@ -32,6 +32,32 @@ fn read_words(function: u8, start: Int, count: Size) -> List<Int> {
 
 fn holding(start: Int, count: Size = 1) -> List<Int> { read_words(3, start, count) }
 
+// Writes one register by function 6, or several by function 16. Returns the exception code, if any.
+fn write(start: Int, values: [Int], client: Str = "a") -> u8? {
+  request = if values is [value] {
+    pdu_of(6, [start, value])
+  } else {
+    pdu_of(16, [start, values.size]) + pdu_of(u8(2 * values.size), values)
+  }
+
+  reply = ask(request, client)
+  if reply is [function, code] and function == (request[0] | 0x80) { return code }
+  expect reply == request[..5]
+  none
+}
+
+test "what one client writes, another reads back" with scenarios {
+  with_server(() => {
+    expect holding(1000, 4) == [-25, -100, -200, -300]
+    expect write(0, [1100], "b") is none and holding(0) == [1100]
+    expect write(1002, [-210, -310], "b") is none and holding(1000, 4) == [-25, -100, -210, -310]
+    expect write(2001, [600], "b") is none and holding(2000, 3) == [0, 600, 0]
+    expect write(3001, [1, 1], "b") is none and holding(3000, 3) == [0, 1, 1]
+    expect write(4000, [1], "b") is none and holding(4000, 5) == [1, 0, 0, 0, 0]
+    expect write(2001, [601]) == 3 and write(2003, [0]) == 2
+  })
+}
+
 test "a bad request gets an exception, and the connection carries on" with scenarios {
   with_server(() => {
     expect ask(pdu_of(1, [0, 1])) == [0x81, 1]

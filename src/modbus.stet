@@ -5,13 +5,14 @@ pub const header_size = 7
 
 const max_pdu_size = 253
 const max_read_count = 125
+const max_write_count = 123
 const exception_flag: u8 = 0x80
 
 type PduSize = Int where 1 <= it <= max_pdu_size
 
 pub data Header { transaction: u16, unit: u8, pdu_size: PduSize }
 
-pub type Request = read_holding(start: u16, count: u16)
+pub type Request = read_holding(start: u16, count: u16) | write(start: u16, values: List<u16>)
 
 pub table Exception | code: u8 {
   illegal_function  | 1
@@ -35,6 +36,8 @@ pub fn parse_header(bytes: [u8]) -> Header? {
 pub fn parse_request(function: u8, body: [u8]) -> Request fails Exception {
   match function {
     3 => :read_holding(word_at(body, 0), read_count(body))
+    6 => :write(word_at(body, 0), [single_value(body)])
+    16 => :write(word_at(body, 0), multiple_values(body))
     else => fail Exception.illegal_function
   }
 }
@@ -44,9 +47,34 @@ fn word_at(body: [u8], offset: Int) -> u16 fails Exception {
 }
 
 fn read_count(body: [u8]) -> u16 fails Exception {
-  count = word_at(body, 2)
-  if body.size != 4 or not 1 <= count <= max_read_count { fail Exception.illegal_value }
+  count = single_value(body)
+  if not 1 <= count <= max_read_count { fail Exception.illegal_value }
   count
+}
+
+// Reads a body that is an address and one more word.
+fn single_value(body: [u8]) -> u16 fails Exception {
+  if body.size != 4 { fail Exception.illegal_value }
+  word_at(body, 2)
+}
+
+// Reads a body that is an address, a count of words, a count of bytes and then the words.
+fn multiple_values(body: [u8]) -> List<u16> fails Exception {
+  count = Int(word_at(body, 2))
+  if not 1 <= count <= max_write_count or body.size != 5 + 2 * count or body[4] != 2 * count {
+    fail Exception.illegal_value
+  }
+
+  List.filled_by(count, i => word_at(body, 5 + 2 * i))
+}
+
+pub fn from_flag(is_set: Bool) -> u16 {
+  if is_set { 1 } else { 0 }
+}
+
+pub fn to_flag(value: u16) -> Bool fails Exception {
+  if value > 1 { fail Exception.illegal_value }
+  value == 1
 }
 
 pub fn read_reply(function: u8, values: [u16]) -> List<u8> {
@@ -55,6 +83,11 @@ pub fn read_reply(function: u8, values: [u16]) -> List<u8> {
   var pdu: List<u8> = [function, u8(2 * values.size)]
   for value in values { pdu.put_be16(value) }
   pdu
+}
+
+// Both kinds of write are answered with their first two words.
+pub fn write_reply(function: u8, request_body: [u8]) -> List<u8> {
+  concat([[function], request_body[..4]])
 }
 
 pub fn exception_reply(function: u8, exception: Exception) -> List<u8> {

@@ -21,3 +21,13 @@ test "a read asks for 1 to 125 registers, in exactly four bytes" {
 expect parse_request(1, [0, 0, 0, 1]) fails :illegal_function
 expect read_reply(3, [555, 0, 100]) == [3, 6, 0x02, 0x2b, 0, 0, 0, 0x64]
 expect exception_reply(3, :illegal_address) == [0x83, 2]
+
+test "a write's counts have to agree with its size" {
+  expect parse_request(6, [0, 1, 0, 3]) == :write(1, [3])
+  expect parse_request(6, [0, 1, 0, 3, 0]) fails :illegal_value
+  expect parse_request(16, [0, 1, 0, 2, 4, 0, 10, 1, 2]) == :write(1, [10, 258])
+  expect parse_request(16, [0, 1, 0, 2, 3, 0, 10, 1, 2]) fails :illegal_value
+  expect parse_request(16, [0, 1, 0, 2, 4, 0, 10]) fails :illegal_value
+  expect parse_request(16, [0, 1, 0, 1, 2, 0, 10, 1, 2]) fails :illegal_value
+  expect parse_request(16, [0, 1, 0, 0, 0]) fails :illegal_value
+}

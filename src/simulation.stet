@@ -1,8 +1,12 @@
-// The state of the simulated suite.
+// The state of the simulated suite. Every change goes through `Simulation.apply`.
+import ./controls { Controls }
 import ./suite { Suite }
 
-pub type Simulation { pub readonly exhaust_capacity: u16 }
+pub type Simulation { pub readonly suite: Frozen<Suite>, pub readonly controls: Controls }
 
-pub fn Simulation.new(suite: Suite) -> Simulation {
-  Simulation { exhaust_capacity: suite.initial_exhaust_capacity }
+pub fn Simulation.new(take suite: Suite) -> Simulation {
+  controls = Controls.initial(suite)
+  Simulation { suite: Frozen.of(suite), controls }
 }
+
+pub fn Simulation.apply(edit self, take controls: Controls) { @controls = controls }

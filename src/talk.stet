@@ -34,6 +34,10 @@ fn answer(function: u8, body: [u8]) -> List<u8> fails Exception {
   match modbus.parse_request(function, body) {
     :read_holding(start, count) =>
       modbus.read_reply(function, read_registers(start, count, holding_registers.value_at))
+    :write(start, values) => {
+      write_registers(start, values)
+      modbus.write_reply(function, body)
+    }
   }
 }
 
@@ -41,7 +45,11 @@ fn answer(function: u8, body: [u8]) -> List<u8> fails Exception {
 fn read_registers(
   start: u16,
   count: u16,
-  value_at: pure fn(Simulation, Int) -> u16 fails Exception,
+  value_at: pure fn(Simulation, Size) -> u16 fails Exception,
 ) -> List<u16> fails Exception {
   shared_state.read(Shared, state => List.filled_by(count, i => value_at(state, start + i)))
+}
+
+fn write_registers(start: u16, values: [u16]) fails Exception {
+  shared_state.change(Shared, (state, _) => holding_registers.write(edit state, start, values))
 }

@@ -1,0 +1,21 @@
+// Everything that the building software can set. Each list is in the order of the suite's own.
+import ./suite { Decipascals, LitersPerSecond, SashHeight, Suite }
+
+pub data HoodControls { sash_mm: SashHeight = 0, is_in_use: Bool = false }
+
+pub data Controls {
+  exhaust_capacity: LitersPerSecond,
+  setpoints: List<Decipascals>,
+  hoods: List<HoodControls>,
+  is_door_open: List<Bool>,
+}
+
+// At first every door and sash is closed, and every hood is idle.
+pub fn Controls.initial(suite: Suite) -> Controls {
+  Controls {
+    exhaust_capacity: suite.initial_exhaust_capacity,
+    setpoints: suite.rooms.map(room => room.initial_setpoint),
+    hoods: List.filled(suite.hoods.size, HoodControls {}),
+    is_door_open: List.filled(suite.doorways.size, false),
+  }
+}
