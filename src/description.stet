@@ -3,14 +3,8 @@ import graph
 import json { Json }
 import ./suite {
   Decipascals, Doorway, FaceVelocity, GapArea, Hood, HoodWidth, LitersPerSecond, Room, SashHeight,
-  Space, Suite,
+  Space, Suite, max_items, max_rooms,
 }
-
-// Solving takes time that grows with the cube of the rooms, and other clients wait for it.
-const max_rooms = 100
-
-// The register map has room for this many doorways, and as many hoods.
-const max_items = 1_000
 
 const outside_name = "outside"
 

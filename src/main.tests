@@ -32,6 +32,8 @@ fn read_words(function: u8, start: Int, count: Size) -> List<Int> {
 
 fn holding(start: Int, count: Size = 1) -> List<Int> { read_words(3, start, count) }
 
+fn input(start: Int, count: Size = 1) -> List<Int> { read_words(4, start, count) }
+
 // Writes one register by function 6, or several by function 16. Returns the exception code, if any.
 fn write(start: Int, values: [Int], client: Str = "a") -> u8? {
   request = if values is [value] {
@@ -55,6 +57,23 @@ test "what one client writes, another reads back" with scenarios {
     expect write(3001, [1, 1], "b") is none and holding(3000, 3) == [0, 1, 1]
     expect write(4000, [1], "b") is none and holding(4000, 5) == [1, 0, 0, 0, 0]
     expect write(2001, [601]) == 3 and write(2003, [0]) == 2
+  })
+}
+
+test "when capacity runs short, idle hoods are starved first and raise their alarms"
+    with scenarios {
+  with_server(() => {
+    expect input(0, 3) == [4, 3, 5]
+    expect input(5000, 3) == [60, 70, 70] and input(6000, 3) == [0, 0, 0]
+
+    expect write(3000, [1, 0, 1]) is none and write(2000, [300, 600, 600]) is none
+    expect input(4000, 3) == [225, 540, 540]
+    expect input(5000, 3) == [225, 435, 540] and input(6000, 3) == [0, 1, 0]
+
+    expect write(0, [764]) is none
+    expect input(5000, 3) == [225, 0, 539] and input(6000, 3) == [0, 1, 1]
+
+    expect write(0, [1305]) is none and input(6000, 3) == [0, 0, 0]
   })
 }
 

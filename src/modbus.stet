@@ -12,7 +12,10 @@ type PduSize = Int where 1 <= it <= max_pdu_size
 
 pub data Header { transaction: u16, unit: u8, pdu_size: PduSize }
 
-pub type Request = read_holding(start: u16, count: u16) | write(start: u16, values: List<u16>)
+pub type Request =
+  | read_holding(start: u16, count: u16)
+  | read_input(start: u16, count: u16)
+  | write(start: u16, values: List<u16>)
 
 pub table Exception | code: u8 {
   illegal_function  | 1
@@ -36,6 +39,7 @@ pub fn parse_header(bytes: [u8]) -> Header? {
 pub fn parse_request(function: u8, body: [u8]) -> Request fails Exception {
   match function {
     3 => :read_holding(word_at(body, 0), read_count(body))
+    4 => :read_input(word_at(body, 0), read_count(body))
     6 => :write(word_at(body, 0), [single_value(body)])
     16 => :write(word_at(body, 0), multiple_values(body))
     else => fail Exception.illegal_function

@@ -1,12 +1,26 @@
 // The state of the simulated suite. Every change goes through `Simulation.apply`.
 import ./controls { Controls }
+import ./exhaust { HoodFlow }
 import ./suite { Suite }
 
-pub type Simulation { pub readonly suite: Frozen<Suite>, pub readonly controls: Controls }
+pub type Simulation {
+  pub readonly suite: Frozen<Suite>,
+  pub readonly controls: Controls,
+  pub readonly hoods: List<HoodFlow>,
+}
+  claim exhaust.follows_controls(@hoods, @suite.hoods, @controls.hoods)
+  claim exhaust.serves_in_use_first(@hoods)
+  claim exhaust.uses_capacity_well(@hoods, @controls.exhaust_capacity)
 
 pub fn Simulation.new(take suite: Suite) -> Simulation {
   controls = Controls.initial(suite)
-  Simulation { suite: Frozen.of(suite), controls }
+  settle(Frozen.of(suite), controls)
 }
 
-pub fn Simulation.apply(edit self, take controls: Controls) { @controls = controls }
+pub fn Simulation.apply(edit self, take controls: Controls) { self = settle(@suite, controls) }
+
+// Works out the steady state that these controls lead to.
+fn settle(take suite: Frozen<Suite>, take controls: Controls) -> Simulation {
+  hoods = exhaust.share(controls.exhaust_capacity, suite.hoods, controls.hoods)
+  Simulation { suite, controls, hoods }
+}

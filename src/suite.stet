@@ -1,6 +1,12 @@
 // The fixed facts about a suite of laboratories. A room, a doorway or a hood is known by its
 // position in the suite's list of them.
 
+// Solving takes time that grows with the cube of the rooms, and other clients wait for it.
+pub const max_rooms = 100
+
+// The register map has room for this many doorways, and as many hoods.
+pub const max_items = 1_000
+
 pub type LitersPerSecond = u16
 pub type Decipascals = i16  // Tenths of a pascal, relative to the air outside the suite.
 
@@ -46,4 +52,4 @@ pub data Suite {
   rooms: List<Room>,
   doorways: List<Doorway>,
   hoods: List<Hood>,
-}
+} where rooms.size <= max_rooms and doorways.size <= max_items and hoods.size <= max_items

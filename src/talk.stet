@@ -3,6 +3,7 @@ import shared_state { SharedState }
 import tasks
 import server/listener
 import ./holding_registers
+import ./input_registers
 import ./modbus { Exception }
 import ./simulation { Simulation }
 
@@ -34,6 +35,8 @@ fn answer(function: u8, body: [u8]) -> List<u8> fails Exception {
   match modbus.parse_request(function, body) {
     :read_holding(start, count) =>
       modbus.read_reply(function, read_registers(start, count, holding_registers.value_at))
+    :read_input(start, count) =>
+      modbus.read_reply(function, read_registers(start, count, input_registers.value_at))
     :write(start, values) => {
       write_registers(start, values)
       modbus.write_reply(function, body)
