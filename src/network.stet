@@ -1,0 +1,82 @@
+// Solves a network of rooms in which each flow is proportional to a difference in pressure.
+import ./suite { Space }
+
+// Either a room's pressure is known, or else the net flow that its ducts bring in.
+pub type Known = pressure(F64) | inflow(F64)
+
+pub data Link { from: Space, to: Space, conductance: F64 }
+
+// One room's balance of air, in terms of the pressures that are still unknown.
+type Balance {
+  to_rooms: List<F64>,  // The conductance to each room whose pressure is unknown.
+  to_known: F64 = 0,    // The total conductance to the other spaces.
+  inflow: F64 = 0,      // What would come in if every unknown pressure were 0.
+}
+
+// Returns each room's pressure. Every room needs a chain of links to a known pressure, such as the
+// outside's, which is 0.
+//
+// This is Gaussian elimination, arranged so that conductances are added and never subtracted. That
+// keeps it accurate where an open door conducts millions of times more than a crack.
+pub fn pressures(rooms: [Known], links: [Link]) -> List<F64> {
+  var balances = List.filled(rooms.size, Balance { to_rooms: List.filled(rooms.size, 0.0) })
+  for link in links {
+    if link.from is :room(room) { balances[room].connect(link.to, link.conductance, rooms) }
+    if link.to is :room(room) { balances[room].connect(link.from, link.conductance, rooms) }
+  }
+
+  for room, known in rooms {
+    :inflow(inflow) = known else continue
+    balances[room].inflow += inflow
+    eliminate(room, balances[room], edit balances[room + 1..])
+  }
+
+  var solved = List.filled(rooms.size, 0.0)
+  for room, known in reverse rooms {
+    solved[room] = match known {
+      :pressure(pressure) => pressure
+      :inflow(_) => balances[room].pressure(room, solved)
+    }
+  }
+
+  solved
+}
+
+fn Balance.connect(edit self, neighbor: Space, conductance: F64, rooms: [Known]) {
+  match neighbor {
+    :outside => @to_known += conductance
+    :room(room) => match rooms[room] {
+      :inflow(_) => @to_rooms[room] += conductance
+      :pressure(pressure) => {
+        @to_known += conductance
+        @inflow += conductance * pressure
+      }
+    }
+  }
+}
+
+// Takes a room out of the later rooms' balances, by linking its neighbors directly to each other.
+fn eliminate(room: Size, balance: Balance, edit later: [Balance]) {
+  total = balance.total_conductance(room)
+  for offset, conductance in balance.to_rooms[room + 1..] {
+    if conductance == 0 { continue }
+
+    share = conductance / total
+    edit neighbor = later[offset]
+    neighbor.to_known += share * balance.to_known
+    neighbor.inflow += share * balance.inflow
+    for other in room + 1..balance.to_rooms.size {
+      neighbor.to_rooms[other] += share * balance.to_rooms[other]
+    }
+  }
+}
+
+// This leaves out the earlier rooms, which have been eliminated.
+fn Balance.total_conductance(self, room: Size) -> F64 { @to_known + @to_rooms[room + 1..].sum() }
+
+// Returns this room's pressure, once those of all the later rooms are solved.
+fn Balance.pressure(self, room: Size, solved: [F64]) -> F64 {
+  var inflow = @inflow
+  for other in room + 1..solved.size { inflow += @to_rooms[other] * solved[other] }
+  inflow / @total_conductance(room)
+}
