@@ -1,19 +1,28 @@
 // The input registers, which show what the simulation has worked out.
+import ./airflow { Valve }
 import ./modbus { Exception }
+import ./readings { Direction }
 import ./simulation { Simulation }
 import ./suite { Suite }
 
-table Block   | start: Int {
-  counts      | 0
-  hood_needed | 4_000
-  hood_drawn  | 5_000
-  hood_alarm  | 6_000
+table Block         | start: Int {
+  counts            | 0
+  room_pressure     | 1_000
+  room_supply       | 2_000
+  room_valve        | 3_000
+  hood_needed       | 4_000
+  hood_drawn        | 5_000
+  hood_alarm        | 6_000
+  doorway_direction | 7_000
+  doorway_flow      | 8_000
 }
 
 fn Block.size(self, suite: Suite) -> Size {
   match self {
     :counts => counts(suite).size
+    :room_pressure | :room_supply | :room_valve => suite.rooms.size
     :hood_needed | :hood_drawn | :hood_alarm => suite.hoods.size
+    :doorway_direction | :doorway_flow => suite.doorways.size
   }
 }
 
@@ -38,10 +47,27 @@ pub fn value_at(state: Simulation, address: Size) -> u16 fails Exception {
   (block, index) = locate(state.suite, address)
   match block {
     :counts => u16(counts(state.suite)[index])
+    :room_pressure => u16.wrap(state.rooms[index].pressure)
+    :room_supply => state.rooms[index].supply
+    :room_valve => valve_code(state.rooms[index].valve)
     :hood_needed => state.hoods[index].needed
     :hood_drawn => state.hoods[index].drawn
     :hood_alarm => modbus.from_flag(state.hoods[index].is_starved())
+    :doorway_direction => direction_code(state.doorways[index].direction)
+    :doorway_flow => state.doorways[index].flow
   }
 }
 
 fn counts(suite: Suite) -> [Size; 3] { [suite.rooms.size, suite.hoods.size, suite.doorways.size] }
+
+table valve_code(valve: Valve) -> u16 {
+  :holding    => 0
+  :fully_open => 1
+  :at_minimum => 2
+}
+
+table direction_code(direction: Direction) -> u16 {
+  :still          => 0
+  :clean_to_dirty => 1
+  :reversed       => 2
+}

@@ -77,6 +77,35 @@ test "when capacity runs short, idle hoods are starved first and raise their ala
   })
 }
 
+test "the suite starts at its intended pressures" with scenarios {
+  with_server(() => {
+    expect input(1000, 4) == [-25, -100, -200, -300] and input(3000, 4) == [0, 0, 0, 0]
+
+    // These were worked out by hand. The entrance passes 0.0827 * 300 * sqrt(2.5), which is 39.2.
+    expect input(8000, 5) == [39, 45, 69, 13, 37] and input(7000, 5) == [1, 1, 1, 1, 1]
+    expect input(2000, 4) == [75, 105, 118, 43]
+  })
+}
+
+test "raising a sash opens the room's valve, until it can open no further" with scenarios {
+  with_server(() => {
+    expect write(2000, [300]) is none
+    expect input(2000, 4) == [75, 270, 118, 43] and input(1000, 4) == [-25, -100, -200, -300]
+
+    expect write(2000, [440]) is none
+    expect input(2001) == [300] and input(3000, 4) == [0, 1, 0, 0]
+    expect input(1001)[0] < -200 and input(7000, 5) == [1, 1, 1, 2, 1]
+  })
+}
+
+test "an open door lets its two sides even out" with scenarios {
+  with_server(() => {
+    expect write(4000, [1]) is none
+    expect input(1000, 4) == [0, -100, -200, -300] and input(3000, 4) == [2, 0, 0, 0]
+    expect input(8000, 3) == [126, 52, 74] and input(7000) == [1]
+  })
+}
+
 test "a bad request gets an exception, and the connection carries on" with scenarios {
   with_server(() => {
     expect ask(pdu_of(1, [0, 1])) == [0x81, 1]
@@ -137,4 +166,14 @@ test "a mistake in the description stops the server from starting" with scenario
 
 test "a misspelled field can't leave a doorway unprotected" with scenarios {
   expect_no_start(example.replace("protected", "protectd"), "protectd")
+}
+
+test "a setting whose pressure no register could hold is refused" with scenarios {
+  tight = example.replace(`"gap_cm2": 200`, `"gap_cm2": 1`)
+  scenarios.run(main, settings: arguments, files: [("suite.json", tight)], () => {
+    since = checkpoint()
+    expect write(1001, [-32_768, -32_768, -32_768]) is none
+    expect write(2000, [600]) == 4 and holding(2000) == [0]
+    expect since.was_logged("too large for its register")
+  })
 }

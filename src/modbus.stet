@@ -21,6 +21,7 @@ pub table Exception | code: u8 {
   illegal_function  | 1
   illegal_address   | 2
   illegal_value     | 3
+  device_failure    | 4
 }
 
 // Returns none if the bytes can't begin a Modbus TCP frame.

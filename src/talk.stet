@@ -5,7 +5,7 @@ import server/listener
 import ./holding_registers
 import ./input_registers
 import ./modbus { Exception }
-import ./simulation { Simulation }
+import ./simulation { Refusal, Simulation }
 
 pub shared port Shared = SharedState<Simulation>
 
@@ -54,5 +54,12 @@ fn read_registers(
 }
 
 fn write_registers(start: u16, values: [u16]) fails Exception {
-  shared_state.change(Shared, (state, _) => holding_registers.write(edit state, start, values))
+  shared_state.change(
+    Shared,
+    (state, _) => holding_registers.write(edit state, start, values),
+  ) catch Refusal(reason) {
+    // The reason only goes to the log, since a register that held it would have changed.
+    Log.line("refused a write at {start}: {reason}")
+    fail Exception.device_failure
+  }
 }

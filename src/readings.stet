@@ -1,0 +1,74 @@
+// What the instruments in the rooms and doorways would show, in the registers' units.
+import ./airflow { Ducts, Opening, RoomAir, Valve }
+import ./controls { Controls }
+import ./exhaust { HoodFlow }
+import ./suite { Decipascals, LitersPerSecond, Suite }
+
+// A flow of fewer liters a second than this has no direction. The solver's error is smaller still.
+const still_limit = 0.01
+
+pub type Direction = still | clean_to_dirty | reversed
+
+pub data RoomReading { pressure: Decipascals, supply: LitersPerSecond, valve: Valve }
+pub data DoorwayReading { direction: Direction, flow: LitersPerSecond }
+pub data Readings { rooms: List<RoomReading>, doorways: List<DoorwayReading> }
+
+// Returns the steady readings, or none if one of them would be too large for its register.
+pub fn measure(suite: Suite, controls: Controls, hoods: [HoodFlow]) -> Readings? {
+  air = airflow.solve(ducts(suite, controls, hoods), openings(suite, controls))
+  var measured = Readings { rooms: [], doorways: [] }
+  for room in air.rooms { measured.rooms.push(try measure_room(room)) }
+  for flow in air.flows { measured.doorways.push(try measure_doorway(flow)) }
+  measured
+}
+
+fn ducts(suite: Suite, controls: Controls, hoods: [HoodFlow]) -> List<Ducts> {
+  var rooms = List.filled_by(suite.rooms.size, i => Ducts {
+    setpoint: F64(controls.setpoints[i]) / 10,
+    min_supply: F64(suite.rooms[i].min_supply),
+    max_supply: F64(suite.rooms[i].max_supply),
+    exhaust: F64(suite.rooms[i].general_exhaust),
+  })
+
+  for i, hood in suite.hoods { rooms[hood.room].exhaust += F64(hoods[i].drawn) }
+  rooms
+}
+
+fn openings(suite: Suite, controls: Controls) -> List<Opening> {
+  List.filled_by(suite.doorways.size, i => {
+    doorway = suite.doorways[i]
+    door_cm2 = if controls.is_door_open[i] { doorway.door_cm2 } else { 0 }
+    Opening {
+      from: doorway.clean,
+      to: doorway.dirty,
+      area_cm2: F64(doorway.gap_cm2) + F64(door_cm2),
+    }
+  })
+}
+
+fn measure_room(air: RoomAir) -> RoomReading? {
+  RoomReading {
+    pressure: try Decipascals.of(try nearest(air.pressure * 10)),
+    supply: LitersPerSecond(try nearest(air.supply)),
+    valve: air.valve,
+  }
+}
+
+fn measure_doorway(flow: F64) -> DoorwayReading? {
+  DoorwayReading {
+    direction: direction_of(flow),
+    flow: try LitersPerSecond.of(try nearest(flow.abs())),
+  }
+}
+
+fn direction_of(flow: F64) -> Direction {
+  if flow >= still_limit {
+    :clean_to_dirty
+  } else if flow <= -still_limit {
+    :reversed
+  } else {
+    :still
+  }
+}
+
+fn nearest(value: F64) -> Int? { value.round().to_int() }
