@@ -1,4 +1,5 @@
 // These tests run the real main on a simulated network and clock, with the example suite.
+import tasks
 import server/scenarios { checkpoint, send_sigterm, wait, write_bytes }
 import ./fixtures { example }
 
@@ -106,6 +107,91 @@ test "an open door lets its two sides even out" with scenarios {
   })
 }
 
+fn every_register() -> List<Int> {
+  [
+    holding(0),
+    holding(1000, 4),
+    holding(2000, 3),
+    holding(3000, 3),
+    holding(4000, 5),
+    input(0, 3),
+    input(1000, 4),
+    input(2000, 4),
+    input(3000, 4),
+    input(4000, 3),
+    input(5000, 3),
+    input(6000, 3),
+    input(7000, 5),
+    input(8000, 5),
+  ].flat_map(values => values)
+}
+
+fn expect_refused(start: Int, values: [Int], reason: Str) {
+  before = every_register()
+  since = checkpoint()
+  expect write(start, values) == 4 and since.was_logged(reason)
+  expect every_register() == before
+}
+
+test "a setpoint that would reverse or stop a protected flow changes no register" with scenarios {
+  with_server(() => {
+    expect_refused(1001, [-24], `backward at the protected doorway "prep door"`)
+    expect_refused(1001, [-25], `still at the protected doorway "prep door"`)
+    expect_refused(1000, [-30, -110, -210, -100], `backward at the protected doorway "store door"`)
+    expect write(1001, [-26]) is none
+  })
+}
+
+test "a sash, a hood's use and the capacity can each be refused" with scenarios {
+  with_server(() => {
+    expect_refused(2000, [600], "store door")
+    expect write(3001, [1]) is none and write(2000, [0, 600, 600]) is none
+    expect write(2000, [600]) == 4
+
+    // With the other hoods taking most of the exhaust, the prep hood's sash may go right up.
+    expect write(3002, [1]) is none and write(2000, [600]) is none
+    expect_refused(3000, [1], "store door")
+    expect_refused(0, [2000], "store door")
+  })
+}
+
+test "a door that would reverse the flow at another is refused" with scenarios {
+  with_server(() => {
+    expect write(1002, [-1500, -120]) is none and write(2000, [300]) is none
+    expect_refused(4003, [1], "store door")
+  })
+}
+
+test "a write of several registers is judged by where it ends up" with scenarios {
+  with_server(() => {
+    expect write(1003, [-80]) == 4
+    expect write(1001, [-50, -200, -80]) is none and input(1001, 3) == [-50, -200, -80]
+    expect write(1001, [-100]) == 4
+    expect write(1001, [-100, -200, -300]) is none
+  })
+}
+
+test "a setpoint is judged by the airflow that it gives, even if it can't be reached"
+    with scenarios {
+  with_server(() => {
+    expect write(1000, [-110]) is none
+    expect input(3000) == [2] and input(1000)[0] > -100 and input(7001) == [1]
+  })
+}
+
+test "of two settings that are only safe apart, one is refused" with scenarios {
+  with_server(() => {
+    codes = simulate(
+      only: [],
+      () => tasks.map_index(2, i => write([1001, 1003][i], [[-250, -200][i]], "client-{i}")),
+    )
+    expect codes == [none, 4] or codes == [4, none]
+    expect holding(1001, 3)
+      == if codes[0] is none { [-250, -200, -300] } else { [-100, -200, -200] }
+    expect input(7004) == [1]
+  })
+}
+
 test "a bad request gets an exception, and the connection carries on" with scenarios {
   with_server(() => {
     expect ask(pdu_of(1, [0, 1])) == [0x81, 1]
@@ -172,8 +258,12 @@ test "a setting whose pressure no register could hold is refused" with scenarios
   tight = example.replace(`"gap_cm2": 200`, `"gap_cm2": 1`)
   scenarios.run(main, settings: arguments, files: [("suite.json", tight)], () => {
     since = checkpoint()
-    expect write(1001, [-32_768, -32_768, -32_768]) is none
+    expect write(1001, [-32_767, -32_768, -32_768]) is none
     expect write(2000, [600]) == 4 and holding(2000) == [0]
     expect since.was_logged("too large for its register")
   })
+}
+
+test "a suite can't start with a protected doorway reversed" with scenarios {
+  expect_no_start(example.replace(`"setpoint_pa": -30`, `"setpoint_pa": -9`), "store door")
 }
