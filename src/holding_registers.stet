@@ -1,7 +1,7 @@
 // The holding registers, which are the simulation's controls.
 import ./controls { Controls }
 import ./modbus { Exception }
-import ./simulation { Simulation }
+import ./simulation { Change, Simulation }
 import ./suite { SashHeight, Suite }
 
 // A block holds one setting for every room, hood or doorway, so one write can change several.
@@ -50,7 +50,25 @@ pub fn write(edit state: Simulation, start: u16, values: [u16]) {
 
   var controls = state.controls
   for offset, value in values { set(edit controls, state.suite, start + offset, value) }
-  state.apply(controls)
+
+  // Building software often writes the same values again and again, and that isn't an event.
+  if find_change(state, start, values) is some(change) { state.apply(controls, change) }
+}
+
+fn find_change(state: Simulation, start: u16, values: [u16]) -> Change? fails Exception {
+  var found: Change? = none
+  for offset, value in values {
+    previous = value_at(state, start + offset)
+    if value == previous { continue }
+
+    if edit found is some(change) {
+      change.register_count += 1
+    } else {
+      found = Change { address: u16(start + offset), previous, value, register_count: 1 }
+    }
+  }
+
+  found
 }
 
 fn set(edit controls: Controls, suite: Suite, address: Size, value: u16) fails Exception {

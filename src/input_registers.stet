@@ -2,11 +2,14 @@
 import ./airflow { Valve }
 import ./modbus { Exception }
 import ./readings { Direction }
-import ./simulation { Simulation }
+import ./simulation { Event, Simulation }
 import ./suite { Suite }
+
+const event_size = 6
 
 table Block         | start: Int {
   counts            | 0
+  latest_event      | 10
   room_pressure     | 1_000
   room_supply       | 2_000
   room_valve        | 3_000
@@ -15,14 +18,17 @@ table Block         | start: Int {
   hood_alarm        | 6_000
   doorway_direction | 7_000
   doorway_flow      | 8_000
+  reversal_cause    | 10_000
 }
 
 fn Block.size(self, suite: Suite) -> Size {
   match self {
     :counts => counts(suite).size
+    :latest_event => event_size
     :room_pressure | :room_supply | :room_valve => suite.rooms.size
     :hood_needed | :hood_drawn | :hood_alarm => suite.hoods.size
     :doorway_direction | :doorway_flow => suite.doorways.size
+    :reversal_cause => event_size * suite.doorways.size
   }
 }
 
@@ -44,9 +50,15 @@ pub fn value_at(state: Simulation, address: Size) -> u16 fails Exception {
     }
   }
 
+  // A protected doorway always shows that its air flows from clean to dirty.
+  claim every i, doorway in state.suite.doorways {
+    if doorway.is_protected and address == 7_000 + i { succeeds and result == 1 }
+  }
+
   (block, index) = locate(state.suite, address)
   match block {
     :counts => u16(counts(state.suite)[index])
+    :latest_event => event_registers(state.latest_event)[index]
     :room_pressure => u16.wrap(state.rooms[index].pressure)
     :room_supply => state.rooms[index].supply
     :room_valve => valve_code(state.rooms[index].valve)
@@ -55,10 +67,20 @@ pub fn value_at(state: Simulation, address: Size) -> u16 fails Exception {
     :hood_alarm => modbus.from_flag(state.hoods[index].is_starved())
     :doorway_direction => direction_code(state.doorways[index].direction)
     :doorway_flow => state.doorways[index].flow
+    :reversal_cause =>
+      event_registers(state.reversal_causes[index / event_size])[index % event_size]
   }
 }
 
 fn counts(suite: Suite) -> [Size; 3] { [suite.rooms.size, suite.hoods.size, suite.doorways.size] }
+
+fn event_registers(event: Event?) -> [u16; event_size] {
+  Event { number, change } = event else return [0; event_size]
+
+  // The number is a 32-bit counter, which rolls over.
+  (high, low) = (u16.wrap(number >> 16), u16.wrap(number))
+  [high, low, change.address, change.previous, change.value, change.register_count]
+}
 
 table valve_code(valve: Valve) -> u16 {
   :holding    => 0

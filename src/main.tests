@@ -123,6 +123,8 @@ fn every_register() -> List<Int> {
     input(6000, 3),
     input(7000, 5),
     input(8000, 5),
+    input(10, 6),
+    input(10_000, 30),
   ].flat_map(values => values)
 }
 
@@ -189,6 +191,30 @@ test "of two settings that are only safe apart, one is refused" with scenarios {
     expect holding(1001, 3)
       == if codes[0] is none { [-250, -200, -300] } else { [-100, -200, -200] }
     expect input(7004) == [1]
+  })
+}
+
+fn hatch_cause() -> List<Int> { input(10_018, 6) }
+
+test "a reversal names the event that started it, until another one starts" with scenarios {
+  with_server(() => {
+    expect write(2000, [300]) is none and hatch_cause() == [0, 0, 0, 0, 0, 0]
+    expect write(2000, [440]) is none and input(7003) == [2]
+    expect hatch_cause() == [0, 2, 2000, 300, 440, 1]
+
+    // Neither making it worse nor ending it changes its cause.
+    expect write(2000, [445]) is none and input(7003) == [2]
+    expect write(2000, [0]) is none and input(7003) == [1]
+    expect hatch_cause() == [0, 2, 2000, 300, 440, 1] and input(10, 6) == [0, 4, 2000, 445, 0, 1]
+
+    expect write(1000, [-25, -150, -120, -300]) is none and input(7003) == [2]
+    expect hatch_cause() == [0, 5, 1001, -100, -150, 2]
+  })
+}
+
+test "a write that changes nothing isn't an event" with scenarios {
+  with_server(() => {
+    expect write(2000, [0, 0, 0]) is none and input(10, 6) == [0, 0, 0, 0, 0, 0]
   })
 }
 

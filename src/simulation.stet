@@ -4,13 +4,24 @@ import ./exhaust { HoodFlow }
 import ./readings { DoorwayReading, Readings, RoomReading }
 import ./suite { Doorway, Suite }
 
+// What a write changed: its first register that got a new value, and how many did in all.
+pub data Change { address: u16, previous: u16, value: u16, register_count: u16 }
+
+// Events are the accepted changes, numbered from 1.
+pub data Event { number: Int, change: Change }
+
 pub type Simulation {
   pub readonly suite: Frozen<Suite>,
   pub readonly controls: Controls,
   pub readonly hoods: List<HoodFlow>,
   pub readonly rooms: List<RoomReading>,
   pub readonly doorways: List<DoorwayReading>,
+  pub readonly latest_event: Event? = none,
+  // The event that started each doorway's latest reversal. It's kept after the reversal ends, so
+  // that a caller who polls slowly still learns of it.
+  pub readonly reversal_causes: List<Event?>,
 }
+  claim @reversal_causes.size == @doorways.size
   claim is_contained(@suite.doorways, @doorways)
   claim exhaust.follows_controls(@hoods, @suite.hoods, @controls.hoods)
   claim exhaust.serves_in_use_first(@hoods)
@@ -40,12 +51,38 @@ pub fn Simulation.new(take suite: Suite) -> Simulation {
   settle(Frozen.of(suite), controls)
 }
 
-pub fn Simulation.apply(edit self, take controls: Controls) {
+pub fn Simulation.apply(edit self, take controls: Controls, change: Change) {
   claim if succeeds { @controls == controls and @suite == old @suite }
   claim if fails { identical(self, old self) }
+  claim if succeeds {
+    @latest_event is some(event)
+      and event.change == change
+      and event.number == (old self).event_count() + 1
+  }
 
-  self = settle(@suite, controls)
+  // This event is named by the doorways that it reversed, and the others keep the cause they had.
+  claim if succeeds {
+    every i, cause in @reversal_causes {
+      if @doorways[i].direction == :reversed and (old @doorways)[i].direction != :reversed {
+        cause == @latest_event
+      } else {
+        cause == (old @reversal_causes)[i]
+      }
+    }
+  }
+
+  next = settle(@suite, controls)
+  latest_event = Event { number: @event_count() + 1, change }
+  reversal_causes = List<Event?>.filled_by(@doorways.size, i => {
+    if next.is_reversed(i) and not @is_reversed(i) { latest_event } else { @reversal_causes[i] }
+  })
+
+  self = Simulation { ..next, latest_event, reversal_causes }
 }
+
+pub fn Simulation.event_count(self) -> Int { @latest_event?.number else 0 }
+
+fn Simulation.is_reversed(self, doorway: Size) -> Bool { @doorways[doorway].direction is :reversed }
 
 // Works out the steady state that these controls lead to, unless it has to be refused.
 fn settle(take suite: Frozen<Suite>, take controls: Controls) -> Simulation {
@@ -53,7 +90,8 @@ fn settle(take suite: Frozen<Suite>, take controls: Controls) -> Simulation {
   Readings { rooms, doorways } =
     readings.measure(suite, controls, hoods) else fail Refusal.off_scale
   check_protection(suite.doorways, doorways)
-  Simulation { suite, controls, hoods, rooms, doorways }
+  reversal_causes = List<Event?>.filled(doorways.size, none)
+  Simulation { suite, controls, hoods, rooms, doorways, reversal_causes }
 }
 
 fn check_protection(doorways: [Doorway], shown: [DoorwayReading]) {
