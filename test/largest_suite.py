@@ -1,0 +1,109 @@
+#!/usr/bin/env python3
+"""Runs the built server on the largest suite, with several clients and the largest requests."""
+import json
+import os
+import socket
+import struct
+import subprocess
+import time
+from concurrent.futures import ThreadPoolExecutor
+
+ROOMS, HOODS, DOORWAYS = 100, 1000, 1000
+MAX_READ, MAX_WRITE = 125, 123
+CAPACITY = 30_000
+PORT = int(os.environ["PORT"])
+
+
+def describe_suite():
+    rooms = [
+        dict(name=f"room {i}", setpoint_pa=-10 - i % 20, min_supply_lps=0, max_supply_lps=250,
+             general_exhaust_lps=100)
+        for i in range(ROOMS)
+    ]
+    # Each room has a protected door from the outside, and the other doorways join distant rooms.
+    doorways = [
+        dict(name=f"doorway {i}", dirty=f"room {i % ROOMS}", protected=i < ROOMS,
+             clean="outside" if i < ROOMS else f"room {(i + (i // ROOMS) ** 2) % ROOMS}",
+             gap_cm2=20 + i % 150, door_cm2=18_000)
+        for i in range(DOORWAYS)
+    ]
+    hoods = [
+        dict(name=f"hood {i}", room=f"room {i % ROOMS}", width_mm=1200, max_sash_mm=600,
+             face_velocity_mps=0.5, min_exhaust_lps=20)
+        for i in range(HOODS)
+    ]
+    return dict(exhaust_capacity_lps=CAPACITY, rooms=rooms, doorways=doorways, hoods=hoods)
+
+
+class Client:
+    def __init__(self):
+        self.stream = socket.create_connection(("127.0.0.1", PORT), timeout=60).makefile("rwb")
+
+    def ask(self, pdu):
+        self.stream.write(struct.pack(">HHHB", 1, 0, len(pdu) + 1, 1) + pdu)
+        self.stream.flush()
+        _, _, length, _ = struct.unpack(">HHHB", self.stream.read(7))
+        return self.stream.read(length - 1)
+
+    def read_input(self, start, count):
+        values = []
+        while len(values) < count:
+            part = min(MAX_READ, count - len(values))
+            reply = self.ask(struct.pack(">BHH", 4, start + len(values), part))
+            values += struct.unpack(f">{part}H", reply[2:])
+        return values
+
+    def write(self, start, values):
+        """Returns false if the setting is refused."""
+        count = len(values)
+        request = struct.pack(f">BHHB{count}H", 16, start, count, 2 * count, *values)
+        reply = self.ask(request)
+        assert reply in (request[:5], b"\x90\x04"), reply
+        return reply == request[:5]
+
+
+def move_sashes(number):
+    client = Client()
+    for step in range(5):
+        assert client.write(2000, [400 + 5 * number + step] * MAX_WRITE)
+        assert len(set(client.read_input(4000, MAX_WRITE))) == 1, "a read saw part of a write"
+
+
+def check_server():
+    client = Client()
+    assert client.read_input(0, 3) == [ROOMS, HOODS, DOORWAYS]
+    assert client.write(3000 + HOODS - MAX_WRITE, [1] * MAX_WRITE)
+    assert client.write(4000 + DOORWAYS - MAX_WRITE, [1] * MAX_WRITE)
+
+    started = time.monotonic()
+    with ThreadPoolExecutor(20) as pool:
+        list(pool.map(move_sashes, range(20)))
+    print(f"100 writes took {time.monotonic() - started:.2f} s")
+
+    needed, drawn, alarms = (client.read_input(start, HOODS) for start in (4000, 5000, 6000))
+    assert sum(drawn) == CAPACITY
+    assert alarms == [int(got < need) for got, need in zip(drawn, needed)]
+    assert any(alarms) and not any(alarms[-MAX_WRITE:])
+
+    directions = client.read_input(7000, DOORWAYS)
+    causes = client.read_input(10_000, 6 * DOORWAYS)
+    assert directions[:ROOMS] == [1] * ROOMS and 2 in directions
+    assert any(causes) and not any(causes[:6 * ROOMS])
+
+    assert client.write(0, [0])
+    pressures = client.read_input(1000, ROOMS)
+    assert not client.write(1000, [100] * ROOMS)
+    assert client.read_input(1000, ROOMS) == pressures
+
+
+with open("suite.json", "w") as file:
+    json.dump(describe_suite(), file)
+
+command = [os.environ["PROGRAM"], "--listen", f"127.0.0.1:{PORT}", "--suite", "suite.json"]
+with subprocess.Popen(command, stdout=subprocess.PIPE) as server:
+    try:
+        assert server.stdout.readline().startswith(b"listening on"), "the server didn't start"
+        check_server()
+    finally:
+        server.terminate()
+assert server.returncode == 0, "the server didn't stop cleanly"
