@@ -22,6 +22,8 @@ pub type Simulation {
   pub readonly reversal_causes: List<Event?>,
 }
   claim @reversal_causes.size == @doorways.size
+  claim readings.measure(@suite, @controls, @hoods)
+    == Readings { rooms: @rooms, doorways: @doorways }
   claim is_contained(@suite.doorways, @doorways)
   claim exhaust.follows_controls(@hoods, @suite.hoods, @controls.hoods)
   claim exhaust.serves_in_use_first(@hoods)
