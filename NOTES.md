@@ -20,3 +20,20 @@
 6. A reversed doorway names the event that started the reversal, whatever has happened since.
 7. The air that enters a room equals the air that leaves, and the room is at its intended pressure
    unless its supply valve can go no further.
+
+## Other rules
+- Among hoods in use, and then among idle ones, those that are described first are served first and
+  in full. So a shortage starves few hoods, and not all of them a little.
+- A setting isn't refused for starving a hood. An idle hood raises its alarm too, and an alarm clears
+  by itself once the hood has enough.
+- A setpoint that the valve can't reach is accepted, if the airflow that results is safe.
+- A setting is refused if a room would be outside -3276.8 to 3276.7 Pa, or a doorway would pass over
+  65,535 L/s, since no register could show that. Fans don't stall, so a tight room can get there.
+- A flow under 0.01 L/s is still. One under 0.5 L/s has a direction, though its size reads 0.
+- Nothing is saved. Each start has every door and sash closed and every hood idle, and the server
+  won't start if it would refuse that state.
+- An unprotected doorway that is reversed from the start names no event.
+- Events are numbered from 1 at each start, and their registers roll over after 32 bits.
+- Every unit id is answered.
+- A connection is closed after a header that isn't Modbus TCP, 15 minutes of silence, or 10 seconds of
+  silence inside a frame. When the server is full, an idle one may be closed for a new client.
