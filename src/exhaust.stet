@@ -76,16 +76,7 @@ fn serve(edit flows: List<HoodFlow>, edit spare: LitersPerSecond, is_in_use: Boo
     was_served((old flows)[i], flow, is_in_use, old spare, spare)
   }
 
-  for at in 0..flows.size {
-    invariant flows.size == old flows.size and spare <= old spare
-    invariant total_drawn(flows) + spare == total_drawn(old flows) + old spare
-    invariant every i in 0..at {
-      was_served((old flows)[i], flows[i], is_in_use, old spare, spare)
-    }
-
-    invariant every i in at..flows.size { flows[i] == (old flows)[i] }
-
-    edit flow = flows[at]
+  for edit flow in flows {
     if flow.is_in_use == is_in_use {
       flow.drawn = min(flow.needed, spare)
       spare -= flow.drawn
