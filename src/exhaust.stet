@@ -9,9 +9,10 @@ pub data HoodFlow { is_in_use: Bool, needed: LitersPerSecond, drawn: LitersPerSe
 
 pub fn HoodFlow.is_starved(self) -> Bool { @drawn < @needed }
 
+// This works in cubic millimeters a second, so that it shares no conversion with the code.
 spec fn is_enough(flow: Int, hood: Hood, sash_mm: Int) -> Bool {
   flow >= hood.min_exhaust
-    and flow * parts_per_liter >= hood.width_mm * sash_mm * hood.face_velocity.units
+    and flow * 1_000_000 >= hood.width_mm * sash_mm * hood.face_velocity.units * 10
 }
 
 // Returns the least exhaust that meets both the hood's minimum and its face velocity.
