@@ -19,9 +19,16 @@ const laminar_limit = 0.001
 
 // The air that may be unaccounted for in the whole suite, for each pascal of its greatest pressure.
 // It has to grow with the pressure because rounding errors do.
-const tolerance = 1e-6
+const flow_tolerance = 1e-6
 
-// Each round about halves the error. None of a million random suites took over 50.
+// The error that may be left in a pressure. Balance alone doesn't give that, since the air in a
+// tight room all but balances while its pressure is still pascals off.
+const pressure_tolerance = 0.001
+
+// Each round about halves the error, so this many more take balanced air down to rounding errors.
+const refining_rounds = 40
+
+// None of two million random suites took over 200.
 const max_rounds = 500
 
 pub data Ducts { setpoint: F64, min_supply: F64, max_supply: F64, exhaust: F64 }
@@ -34,14 +41,23 @@ pub data Airflow { rooms: List<RoomAir>, flows: List<F64> }
 
 // Every room needs a chain of openings to the outside.
 pub fn solve(rooms: [Ducts], openings: [Opening]) -> Airflow {
-  var pressures = rooms.map(room => room.setpoint)
+  var pressures = rooms.map(room => room.setpoint), balanced_rounds = 0
   for _ in 0..max_rounds {
     flows = openings.map(opening => opening.conductance(pressures) * opening.drop(pressures))
     needed = supply_needed(rooms, openings, flows)
     air = List.filled_by(rooms.size, i => rooms[i].control(pressures[i], needed[i]))
-    if is_balanced(air, needed) { return Airflow { rooms: air, flows } }
-
     links = openings.map(opening => opening.link(pressures))
+    unaccounted = unaccounted_air(air, needed)
+    if is_balanced(unaccounted, pressures) {
+      // Rounding errors can keep the estimate over the tolerance, so refining has to end without
+      // it. Valves may run out one after another, which takes a round for each room.
+      balanced_rounds += 1
+      is_refined = balanced_rounds > refining_rounds + rooms.size
+      if is_refined or pressure_error(unaccounted, rooms.size, links) <= pressure_tolerance {
+        return Airflow { rooms: air, flows }
+      }
+    }
+
     advance(edit pressures, rooms, air.map(room => room.valve), links)
   }
 
@@ -89,14 +105,23 @@ fn Ducts.control(self, pressure: F64, needed: F64) -> RoomAir {
   }
 }
 
-fn is_balanced(rooms: [RoomAir], needed: [F64]) -> Bool {
-  var unaccounted = 0.0, greatest_pressure = 1.0
-  for i, room in rooms {
-    unaccounted += (room.supply - needed[i]).abs()
-    greatest_pressure = max(greatest_pressure, room.pressure.abs())
-  }
+fn unaccounted_air(rooms: [RoomAir], needed: [F64]) -> F64 {
+  var unaccounted = 0.0
+  for i, room in rooms { unaccounted += (room.supply - needed[i]).abs() }
+  unaccounted
+}
 
-  unaccounted <= tolerance * greatest_pressure
+fn is_balanced(unaccounted: F64, pressures: [F64]) -> Bool {
+  var greatest_pressure = 1.0
+  for pressure in pressures { greatest_pressure = max(greatest_pressure, pressure.abs()) }
+  unaccounted <= flow_tolerance * greatest_pressure
+}
+
+// Estimates the most that a pressure could be off, as what it would take to push the unaccounted
+// air out of the tightest room. No valve helps with that, since any might be about to run out.
+fn pressure_error(unaccounted: F64, room_count: Size, links: [Link]) -> F64 {
+  // Under a square root, a little more flow takes twice the pressure that a linear link would.
+  2 * unaccounted * network.greatest_resistance(room_count, links)
 }
 
 // Moves the pressures to the solution of the linear network. A room that gets back to its setpoint

@@ -25,27 +25,38 @@ test "once the valve is at its minimum, the pressure rises" {
   expect is_near(lone_room(100).pressure, 0)
 }
 
-// Checks a solution against the physics, with none of the solver's own code. Only one state meets
-// these conditions. The errors have to be small enough that no register could show them.
+// The first room loses 4 L/s, which can only come in through its 1 cm² gap, and open doors lead on
+// from it to a row of others. Near -2339 Pa, a pascal changes that leak by under 0.001 L/s.
+test "tight rooms reach their pressure, even from a setpoint at which the air all but balances" {
+  setpoint = each(-10.0, -2_338.0, -2_339.4, -2_341.0, -3_000.0)
+  var rooms: List<Ducts> = [Ducts { setpoint, min_supply: 0, max_supply: 0, exhaust: 4 }]
+  var openings: List<Opening> = [Opening { from: :outside, to: :room(0), area_cm2: 1 }]
+  for room in 1..each(1, 2, 5, 100) {
+    rooms.push(Ducts { setpoint, min_supply: 0, max_supply: 0, exhaust: 0 })
+    openings.push(Opening { from: :room(room - 1), to: :room(room), area_cm2: 20_000 })
+  }
+
+  for room in solve(rooms, openings).rooms { expect is_near(room.pressure, -(4 / 0.0827).powi(2)) }
+}
+
+// This is README.md's formula.
+fn flow_through(opening: Opening, pressures: [F64]) -> F64 {
+  var drop = 0.0
+  if opening.from is :room(room) { drop += pressures[room] }
+  if opening.to is :room(room) { drop -= pressures[room] }
+  speed = min(drop.abs().sqrt(), drop.abs() / 0.001.sqrt())
+  0.0827 * opening.area_cm2 * if drop < 0 { -speed } else { speed }
+}
+
+// Checks a solution against the physics, with none of the solver's own code. This bounds the air
+// that is unaccounted for, and `expect_recovered` bounds the error in a pressure.
 fn expect_steady(rooms: [Ducts], openings: [Opening], solved: Airflow) {
   var surplus = List.filled_by(rooms.size, i => solved.rooms[i].supply - rooms[i].exhaust)
+  pressures = solved.rooms.map(room => room.pressure)
   for i, opening in openings {
-    var drop = 0.0
-    if opening.from is :room(room) {
-      drop += solved.rooms[room].pressure
-      surplus[room] -= solved.flows[i]
-    }
-
-    if opening.to is :room(room) {
-      drop -= solved.rooms[room].pressure
-      surplus[room] += solved.flows[i]
-    }
-
-    speed = min(drop.abs().sqrt(), drop.abs() / 0.001.sqrt())
-    expect is_near(
-      solved.flows[i],
-      0.0827 * opening.area_cm2 * if drop < 0 { -speed } else { speed },
-    )
+    if opening.from is :room(room) { surplus[room] -= solved.flows[i] }
+    if opening.to is :room(room) { surplus[room] += solved.flows[i] }
+    expect is_near(solved.flows[i], flow_through(opening, pressures))
   }
 
   for i, air in solved.rooms {
@@ -101,3 +112,80 @@ test "suites of up to the largest size settle to a steady state" {
   in_range = List.filled_by(300, i => try_suite(u64(i), i % 100 + 1))
   expect in_range.count(is_in_range => is_in_range) > 50
 }
+
+// Draws 0 half of the time, and otherwise a number of any magnitude from 0.001 to 1,000.
+fn draw_margin(edit rng: random.Rng) -> F64 {
+  if rng.below(2) == 0 { 0 } else { 0.001 * 1e6.pow(rng.float()) }
+}
+
+// Draws the rooms' pressures, anywhere in the registers' range, and the openings between them. Many
+// rooms have a neighbor's pressure, and in many suites only cracks lead out of such a group.
+fn draw_layout(edit rng: random.Rng, room_count: Size) -> (List<F64>, List<Opening>) {
+  var pressures = List<F64>(), openings = List<Opening>()
+  most_pressure = [0.01, 50.0, 3_276.0][rng.below(3)]
+  most_area = [1.0, 300.0, 131_070.0][rng.below(3)]
+  most_openings = [1, 3, 10][rng.below(3)]
+  for room in 0..room_count {
+    pressures.push(most_pressure * (2 * rng.float() - 1))
+    for i in 0..=rng.below(most_openings) {
+      from = draw_space(edit rng, room)
+      var area_cm2 = 1 + draw(edit rng, most_area)
+      if i == 0 and from is :room(neighbor) and rng.below(2) == 0 {
+        pressures[room] = pressures[neighbor]
+        area_cm2 = 131_070 - draw(edit rng, 131_070)
+      }
+
+      openings.push(Opening { from, to: :room(room), area_cm2 })
+    }
+  }
+
+  (pressures, openings)
+}
+
+// Draws the answer first, and then ducts for which it's the one steady state. The solver has to
+// find it to a hundredth of a pressure register's step, and to half of the flow that counts as
+// still.
+fn expect_recovered(seed: u64, room_count: Size) {
+  var rng = random.new(seed)
+  (pressures, openings) = draw_layout(edit rng, room_count)
+  flows = openings.map(opening => flow_through(opening, pressures))
+  var inflows = List.filled(room_count, 0.0)
+  for i, opening in openings {
+    if opening.from is :room(room) { inflows[room] -= flows[i] }
+    if opening.to is :room(room) { inflows[room] += flows[i] }
+  }
+
+  supplies = inflows.map(inflow => max(-inflow, 0) + draw_margin(edit rng))
+  shared_miss = draw_margin(edit rng) - draw_margin(edit rng)
+  is_miss_shared = rng.below(2) == 0
+  rooms = List.filled_by(room_count, i => {
+    // A room only misses its setpoint if its valve is at the limit on that side.
+    miss = if is_miss_shared { shared_miss } else { draw_margin(edit rng) - draw_margin(edit rng) }
+    Ducts {
+      setpoint: pressures[i] - miss,
+      min_supply: if miss > 0 { supplies[i] } else { max(supplies[i] - draw_margin(edit rng), 0) },
+      max_supply: if miss < 0 { supplies[i] } else { supplies[i] + draw_margin(edit rng) },
+      exhaust: supplies[i] + inflows[i],
+    }
+  })
+
+  solved = solve(rooms, openings)
+  for i, air in solved.rooms {
+    expect (air.pressure - pressures[i]).abs() < 0.005
+    expect (air.supply - supplies[i]).abs() < 0.005
+  }
+
+  for i, flow in solved.flows { expect (flow - flows[i]).abs() < 0.005 }
+}
+
+test "any small suite's known steady state is found" (seed: u64, room_count: RoomCount) {
+  expect_recovered(seed, room_count)
+}
+
+test "known steady states are found in suites of up to the largest size" {
+  for i in 0..2_000 { expect_recovered(u64(i), i % 8 + 1) }
+  for i in 1..=100 { expect_recovered(u64(i), i) }
+}
+
+// Here the air balances down to rounding errors while a pressure is still 0.0012 Pa off.
+test "the worst of a million known steady states is found" { expect_recovered(41_819, 12) }

@@ -290,6 +290,18 @@ test "a setting whose pressure no register could hold is refused" with scenarios
   })
 }
 
+test "a tight room shows the pressure that the formula gives" with scenarios {
+  vault = concat([
+    `{ "exhaust_capacity_lps": 0, "hoods": [], "rooms": [{ "name": "vault", "setpoint_pa": -10,`,
+    `"min_supply_lps": 0, "max_supply_lps": 0, "general_exhaust_lps": 4 }],`,
+    `"doorways": [{ "name": "crack", "clean": "outside", "dirty": "vault", "gap_cm2": 1 }] }`,
+  ])
+  scenarios.run(main, settings: arguments, files: [("suite.json", vault)], () => {
+    expect input(1000) == [-23_394]  // The square of 4 / 0.0827 is 2339.4.
+    expect write(1000, [-23_380]) is none and input(1000) == [-23_394]
+  })
+}
+
 test "a suite can't start with a protected doorway reversed" with scenarios {
   expect_no_start(example.replace(`"setpoint_pa": -30`, `"setpoint_pa": -9`), "store door")
 }

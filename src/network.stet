@@ -80,3 +80,26 @@ fn Balance.pressure(self, room: Size, solved: [F64]) -> F64 {
   for other in room + 1..solved.size { inflow += @to_rooms[other] * solved[other] }
   inflow / @total_conductance(room)
 }
+
+// Finds each room's easiest chain of links to the outside, and returns the resistance of the
+// hardest of those chains.
+pub fn greatest_resistance(room_count: Size, links: [Link]) -> F64 {
+  var resistances = List.filled(room_count, F64.infinity())
+  loop {
+    before = copy resistances
+    for link in links {
+      shorten(edit resistances, link.from, link.to, link.conductance)
+      shorten(edit resistances, link.to, link.from, link.conductance)
+    }
+
+    if resistances == before { return resistances.max() else 0 }
+  }
+}
+
+// Lowers a room's resistance to the outside, if the way through this neighbor is easier.
+fn shorten(edit resistances: [F64], space: Space, neighbor: Space, conductance: F64) {
+  :room(room) = space else return
+  onward = if neighbor is :room(other) { resistances[other] } else { 0.0 }
+  through = 1 / conductance + onward
+  if through < resistances[room] { resistances[room] = through }
+}

@@ -14,6 +14,16 @@ test "a crack isn't lost beside a far larger opening" {
   expect pressures([:inflow(0), :inflow(1e-9)], links).all(pressure => (pressure - 1).abs() < 1e-12)
 }
 
+test "the greatest resistance is that of the tightest room's easiest way out" {
+  links = [
+    Link { from: :room(2), to: :room(1), conductance: 0.25 },
+    Link { from: :outside, to: :room(1), conductance: 0.125 },
+    Link { from: :room(0), to: :room(1), conductance: 0.5 },
+    Link { from: :room(0), to: :outside, conductance: 1 },
+  ]
+  expect greatest_resistance(3, links) == 4 + 2 + 1 and greatest_resistance(0, []) == 0
+}
+
 type RoomNumber = Int where 0 <= it < 6
 
 test "each room passes on what its ducts bring in" (
