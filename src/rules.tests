@@ -1,17 +1,18 @@
-// Makes random writes to the example suite, and checks the rules in NOTES.md after each one. It
-// looks only at the registers, as building software would.
+// Makes random writes to the example and to random suites, and checks the rules in NOTES.md after
+// each one. It looks only at the registers, as building software would.
 import random
-import ./fixtures { example, suite_of }
+import ./fixtures { draw_number, draw_setpoint, draw_suite, example, suite_of }
 import ./holding_registers
 import ./input_registers
 import ./simulation { Simulation }
+import ./suite { Space, Suite }
 
-fn input(state: Simulation, address: Size) -> Int {
-  i16.wrap(input_registers.value_at(state, address))
-}
+fn input(state: Simulation, address: Size) -> Int { input_registers.value_at(state, address) }
 
-fn holding(state: Simulation, address: Size) -> Int {
-  i16.wrap(holding_registers.value_at(state, address))
+fn holding(state: Simulation, address: Size) -> Int { holding_registers.value_at(state, address) }
+
+fn pressure_in(state: Simulation, space: Space) -> Int {
+  if space is :room(room) { i16.wrap(input(state, 1000 + room)) } else { 0 }
 }
 
 fn event_at(state: Simulation, start: Size) -> List<Int> {
@@ -22,7 +23,8 @@ fn expect_exhaust_shared(state: Simulation) {
   var total_needed = 0, total_drawn = 0, idle_drawn = 0, is_user_starved = false
   for i, hood in state.suite.hoods {
     (needed, drawn) = (input(state, 4000 + i), input(state, 5000 + i))
-    through_sash = (hood.width_mm * holding(state, 2000 + i)).ceil_div(2000)  // At 0.5 m/s.
+    area_mm2 = hood.width_mm * holding(state, 2000 + i)
+    through_sash = (area_mm2 * hood.face_velocity.units * 10).ceil_div(1_000_000)
     expect needed == max(through_sash, Int(hood.min_exhaust)) and drawn <= needed
     expect input(state, 6000 + i) == if drawn < needed { 1 } else { 0 }
 
@@ -56,7 +58,7 @@ fn expect_room_balanced(state: Simulation, index: Size) {
 
   expect 2 * surplus.abs() <= rounded_flows
 
-  error = input(state, 1000 + index) - holding(state, 1000 + index)
+  error = pressure_in(state, :room(index)) - i16.wrap(holding(state, 1000 + index))
   match input(state, 3000 + index) {
     0 => expect error == 0 and room.min_supply <= supply <= room.max_supply
     1 => expect error <= 0 and supply == room.max_supply
@@ -64,33 +66,69 @@ fn expect_room_balanced(state: Simulation, index: Size) {
   }
 }
 
-fn expect_doorways_right(before: Simulation, after: Simulation) {
-  for i, doorway in after.suite.doorways {
-    if doorway.is_protected { expect input(after, 7000 + i) == 1 }
+// This is README.md's formula, for a drop in tenths of a pascal.
+fn flow_through(area_cm2: Int, drop: Int) -> F64 {
+  0.0827 * F64(area_cm2 * drop.sign()) * (F64(drop.abs()) / 10).sqrt()
+}
+
+// Air flows toward the lower pressure, as fast as the formula says, give or take the rounding.
+fn expect_flow_follows_pressure(state: Simulation, index: Size) {
+  doorway = state.suite.doorways[index]
+  drop = pressure_in(state, doorway.clean) - pressure_in(state, doorway.dirty)
+  direction = input(state, 7000 + index)
+  if doorway.is_protected { expect direction == 1 and drop >= 0 }
+  if drop.abs() > 1 {
+    expect direction == if drop > 0 { 1 } else { 2 }
+  }
+
+  area_cm2 = Int(doorway.gap_cm2) + holding(state, 4000 + index) * doorway.door_cm2
+  flow = F64(input(state, 8000 + index) * if direction == 2 { -1 } else { 1 })
+  expect flow_through(area_cm2, drop - 1) - 0.5 <= flow <= flow_through(area_cm2, drop + 1) + 0.5
+}
+
+fn expect_rules_kept(state: Simulation) {
+  expect_exhaust_shared(state)
+  for room in 0..state.suite.rooms.size { expect_room_balanced(state, room) }
+  for doorway in 0..state.suite.doorways.size { expect_flow_follows_pressure(state, doorway) }
+}
+
+fn expect_causes_right(before: Simulation, after: Simulation) {
+  for i in 0..after.suite.doorways.size {
     has_reversed = input(after, 7000 + i) == 2 and input(before, 7000 + i) != 2
     cause = if has_reversed { event_at(after, 10) } else { event_at(before, 10_000 + 6 * i) }
     expect event_at(after, 10_000 + 6 * i) == cause
   }
 }
 
-fn draw_write(edit rng: random.Rng) -> (u16, List<u16>) {
-  (start, size, low, high) = [
-    (0, 1, 0, 1600),
-    (1000, 4, -400, 50),
-    (2000, 3, 0, 610),
-    (3000, 3, 0, 1),
-    (4000, 5, 0, 1),
-  ][rng.below(5)]
-  offset = rng.below(size)
-  count = 1 + rng.below(size - offset)
-  (u16(start + offset), List.filled_by(count, _ => u16.wrap(low + rng.below(high - low + 1))))
+// A few writes run past the end of their block.
+fn draw_write(edit rng: random.Rng, suite: Suite) -> (u16, List<u16>) {
+  block = rng.below(5)
+  size = [1, suite.rooms.size, suite.hoods.size, suite.hoods.size, suite.doorways.size][block]
+  end = if size == 0 or rng.chance(0.05) { size + 1 } else { size }
+  offset = rng.below(end)
+  start = 1000 * block + offset
+  count = 1 + rng.below(end - offset)
+  (u16(start), List.filled_by(count, i => u16.wrap(draw_value(edit rng, suite, start + i))))
 }
 
-// Returns the final state, and the number of writes that were refused.
-fn write_at_random(seed: u64, count: Int) -> (Simulation, Int) {
-  var rng = random.new(seed), state = Simulation(suite_of(example)), refusals = 0
+// A few values are just too large.
+fn draw_value(edit rng: random.Rng, suite: Suite, address: Int) -> Int {
+  if address < 1000 {
+    return draw_number(edit rng, 0, 400 * suite.hoods.size, 65_535)
+  }
+
+  if address < 2000 { return draw_setpoint(edit rng) }
+
+  most = Int(suite.hoods.get(address - 2000)?.max_sash_mm else 1)
+  if rng.chance(0.02) { most + 1 } else { draw_number(edit rng, 0, most, most) }
+}
+
+// Returns the number of writes that were refused.
+fn write_at_random(edit rng: random.Rng, edit state: Simulation, count: Int) -> Int {
+  var refusals = 0
+  expect_rules_kept(state)
   for _ in 0..count {
-    (start, values) = draw_write(edit rng)
+    (start, values) = draw_write(edit rng, state.suite)
     before = state
     holding_registers.write(edit state, start, values) catch _ {
       expect state == before
@@ -99,18 +137,35 @@ fn write_at_random(seed: u64, count: Int) -> (Simulation, Int) {
     }
 
     for i, value in values { expect holding_registers.value_at(state, start + i) == value }
-    expect_exhaust_shared(state)
-    for room in 0..state.suite.rooms.size { expect_room_balanced(state, room) }
-    expect_doorways_right(before, state)
+    expect_rules_kept(state)
+    expect_causes_right(before, state)
   }
 
-  (state, refusals)
+  refusals
 }
 
-test "the rules hold after any writes" (seed: u64) { _ = write_at_random(seed, 30) }
+fn start_at_random(edit rng: random.Rng) -> Simulation {
+  for _ in 0..1_000 {
+    return Simulation(draw_suite(edit rng)) catch _ { continue }
+  }
+
+  panic("no suite would start")
+}
+
+test "the rules hold after any writes to any suite" (seed: u64) {
+  var rng = random.new(seed)
+  var state = if each(true, false) {
+    Simulation(suite_of(example))
+  } else {
+    start_at_random(edit rng)
+  }
+
+  _ = write_at_random(edit rng, edit state, 30)
+}
 
 test "the rules hold through a long run that has refusals and reversals" {
-  (state, refusals) = write_at_random(1, 5_000)
+  var rng = random.new(1), state = Simulation(suite_of(example))
+  refusals = write_at_random(edit rng, edit state, 5_000)
   expect 100 < refusals < 2_500
   expect state.reversal_causes.map(cause => cause is not none) == [true, false, false, true, false]
 }
