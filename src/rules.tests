@@ -1,10 +1,13 @@
 // Makes random writes to the example and to random suites, and checks the rules in NOTES.md after
-// each one. It looks only at the registers, as building software would.
+// each one. It looks only at the registers, as building software would, and compares them all with
+// a plain model's.
 import random
 import ./fixtures { draw_number, draw_setpoint, draw_suite, example, suite_of }
 import ./holding_registers
 import ./input_registers
-import ./simulation { Simulation }
+import ./modbus { Exception }
+import ./model { Model, Outcome }
+import ./simulation { Refusal, Simulation }
 import ./suite { Space, Suite }
 
 fn input(state: Simulation, address: Size) -> Int { input_registers.value_at(state, address) }
@@ -123,16 +126,47 @@ fn draw_value(edit rng: random.Rng, suite: Suite, address: Int) -> Int {
   if rng.chance(0.02) { most + 1 } else { draw_number(edit rng, 0, most, most) }
 }
 
-// Returns the number of writes that were refused.
-fn write_at_random(edit rng: random.Rng, edit state: Simulation, count: Int) -> Int {
-  var refusals = 0
+fn expect_same_registers(state: Simulation, model: Model) {
+  for address, value in model.holding { expect holding(state, Size(address)) == value }
+  for address, value in model.input { expect input(state, Size(address)) == value }
+}
+
+fn outcome_of(edit state: Simulation, start: u16, values: [u16]) -> Outcome {
+  holding_registers.write(edit state, start, values) catch reason {
+    return match reason {
+      Exception(:illegal_address) => :bad_address
+      Exception(:illegal_value) => :bad_value
+      Exception(other) => panic("a write failed with {other}")
+      Refusal(:off_scale) => :off_scale
+      Refusal(_) => :unsafe_flow
+    }
+  }
+
+  :accepted
+}
+
+data Run { state: Simulation, outcomes: List<Outcome> }
+
+// Returns none if the server won't start with this suite. The model says how each write has to end,
+// so no refusal is taken on trust.
+fn write_at_random(edit rng: random.Rng, suite: Suite, count: Int) -> Run? {
+  var model = Model.start(suite) else {
+    expect Simulation(suite) fails _
+    return none
+  }
+
+  var state = Simulation(suite), outcomes = List<Outcome>()
+  expect_same_registers(state, model)
   expect_rules_kept(state)
   for _ in 0..count {
-    (start, values) = draw_write(edit rng, state.suite)
+    (start, values) = draw_write(edit rng, suite)
     before = state
-    holding_registers.write(edit state, start, values) catch _ {
+    outcome = outcome_of(edit state, start, values)
+    outcomes.push(outcome)
+    expect outcome == model.write(start, values)
+    expect_same_registers(state, model)
+    if outcome != :accepted {
       expect state == before
-      refusals += 1
       continue
     }
 
@@ -141,31 +175,34 @@ fn write_at_random(edit rng: random.Rng, edit state: Simulation, count: Int) -> 
     expect_causes_right(before, state)
   }
 
-  refusals
-}
-
-fn start_at_random(edit rng: random.Rng) -> Simulation {
-  for _ in 0..1_000 {
-    return Simulation(draw_suite(edit rng)) catch _ { continue }
-  }
-
-  panic("no suite would start")
+  Run { state, outcomes }
 }
 
 test "the rules hold after any writes to any suite" (seed: u64) {
   var rng = random.new(seed)
-  var state = if each(true, false) {
-    Simulation(suite_of(example))
-  } else {
-    start_at_random(edit rng)
+  _ = write_at_random(edit rng, suite_of(example), 30)
+  for _ in 0..10 {
+    drawn = draw_suite(edit rng)
+    _ = write_at_random(edit rng, drawn, 30)
   }
-
-  _ = write_at_random(edit rng, edit state, 30)
 }
 
 test "the rules hold through a long run that has refusals and reversals" {
-  var rng = random.new(1), state = Simulation(suite_of(example))
-  refusals = write_at_random(edit rng, edit state, 5_000)
-  expect 100 < refusals < 2_500
+  var rng = random.new(1)
+  Run { state, outcomes } =
+    write_at_random(edit rng, suite_of(example), 5_000) else panic("the example starts")
+  expect 100 < outcomes.count(outcome => outcome != :accepted) < 2_500
   expect state.reversal_causes.map(cause => cause is not none) == [true, false, false, true, false]
+}
+
+test "the rules hold in random suites that meet every outcome, reversals and shortages" {
+  var rng = random.new(1), runs = List<Run>()
+  for _ in 0..1_000 {
+    drawn = draw_suite(edit rng)
+    if write_at_random(edit rng, drawn, 40) is some(run) { runs.push(run) }
+  }
+
+  for outcome in Outcome.all { expect runs.count(run => run.outcomes.has(outcome)) >= 10 }
+  expect runs.count(run => run.state.reversal_causes.any(cause => cause is not none)) >= 10
+  expect runs.count(run => run.state.hoods.any(hood => hood.is_in_use and hood.is_starved())) >= 10
 }

@@ -1,0 +1,133 @@
+// A slow, plain version of the simulation, written from README.md and NOTES.md. All that it shares
+// with the real one is `airflow.solve`, which airflow.tests checks against known answers.
+import ./airflow { Ducts, Opening }
+import ./suite { Suite }
+
+pub type Outcome = accepted | bad_address | bad_value | off_scale | unsafe_flow
+
+// Each Map goes from an address to its register's value.
+pub data Model { suite: Suite, holding: Map<Int, Int>, input: Map<Int, Int>, event_count: Int = 0 }
+
+// Returns none if the server should refuse to start with this suite.
+pub fn Model.start(suite: Suite) -> Model? {
+  var model = Model { suite, holding: Map(), input: Map() }
+  put(edit model.holding, 0, [Int(suite.initial_exhaust_capacity)])
+  put(edit model.holding, 1000, suite.rooms.map(room => Int(room.initial_setpoint)))
+  put(edit model.holding, 2000, List.filled(suite.hoods.size, 0))
+  put(edit model.holding, 3000, List.filled(suite.hoods.size, 0))
+  put(edit model.holding, 4000, List.filled(suite.doorways.size, 0))
+  put(edit model.input, 0, [suite.rooms.size, suite.hoods.size, suite.doorways.size])
+  put(edit model.input, 10, List.filled(6, 0))
+  put(edit model.input, 10_000, List.filled(6 * suite.doorways.size, 0))
+  if model.settle() == :accepted { model } else { none }
+}
+
+pub fn Model.write(edit self, start: Int, values: [u16]) -> Outcome {
+  var next = self, changed = List<Int>()
+  for offset, value in values {
+    address = start + offset
+    if not @holding.has(address) { return :bad_address }
+    if value > @greatest_value(address) { return :bad_value }
+    if value != @setting(address) { changed.push(address) }
+    next.holding[address] = value
+  }
+
+  first = changed.first() else return :accepted
+  outcome = next.settle()
+  if outcome != :accepted { return outcome }
+
+  next.event_count += 1
+  event = [0, next.event_count, first, @setting(first), next.setting(first), changed.size]
+  put(edit next.input, 10, event)
+  for i in 0..@suite.doorways.size {
+    if next.reading(7000 + i) == 2 and @reading(7000 + i) != 2 {
+      put(edit next.input, 10_000 + 6 * i, event)
+    }
+  }
+
+  self = next
+  :accepted
+}
+
+fn put(edit registers: Map<Int, Int>, start: Int, values: [Int]) {
+  for offset, value in values { registers[start + offset] = value.floor_mod(65_536) }
+}
+
+fn Model.setting(self, address: Int) -> Int { @holding.get(address) else panic("no such setting") }
+
+fn Model.reading(self, address: Int) -> Int { @input.get(address) else panic("no such reading") }
+
+fn Model.greatest_value(self, address: Int) -> Int {
+  match address / 1000 {
+    0 | 1 => 65_535
+    2 => @suite.hoods[address - 2000].max_sash_mm
+    else => 1
+  }
+}
+
+fn Model.settle(edit self) -> Outcome {
+  @share_exhaust()
+  air = airflow.solve(@ducts(), @openings())
+  for i, room in air.rooms {
+    pressure = (room.pressure * 10).round().to_int(-32_768, 32_767) else return :off_scale
+    put(edit @input, 1000 + i, [pressure])
+    @input[2000 + i] = room.supply.round().to_int() else panic("a supply is a number")
+    @input[3000 + i] = match room.valve {
+      :holding => 0
+      :fully_open => 1
+      :at_minimum => 2
+    }
+  }
+
+  for i, flow in air.flows {
+    @input[7000 + i] = if flow.abs() < 0.01 { 0 } else if flow > 0 { 1 } else { 2 }
+    @input[8000 + i] = flow.abs().round().to_int(0, 65_535) else return :off_scale
+  }
+
+  for i, doorway in @suite.doorways {
+    if doorway.is_protected and air.flows[i] < 0.01 { return :unsafe_flow }
+  }
+
+  :accepted
+}
+
+fn Model.share_exhaust(edit self) {
+  var spare = @setting(0)
+  for in_use in [1, 0] {
+    for i, hood in copy @suite.hoods {
+      if @setting(3000 + i) != in_use { continue }
+
+      mm3_per_second = hood.width_mm * @setting(2000 + i) * hood.face_velocity.units * 10
+      needed = max(mm3_per_second.ceil_div(1_000_000), Int(hood.min_exhaust))
+      @input[4000 + i] = needed
+      @input[5000 + i] = min(needed, spare)
+      @input[6000 + i] = if spare < needed { 1 } else { 0 }
+      spare = max(spare - needed, 0)
+    }
+  }
+}
+
+fn Model.ducts(self) -> List<Ducts> {
+  List.filled_by(@suite.rooms.size, index => {
+    room = @suite.rooms[index]
+    var exhaust = Int(room.general_exhaust)
+    for i, hood in @suite.hoods {
+      if hood.room == index { exhaust += @reading(5000 + i) }
+    }
+
+    Ducts {
+      setpoint: F64(i16.wrap(@setting(1000 + index))) / 10,
+      min_supply: F64(room.min_supply),
+      max_supply: F64(room.max_supply),
+      exhaust: F64(exhaust),
+    }
+  })
+}
+
+fn Model.openings(self) -> List<Opening> {
+  List.filled_by(@suite.doorways.size, i => {
+    doorway = @suite.doorways[i]
+    area_cm2 = F64(@setting(4000 + i) * doorway.door_cm2 + doorway.gap_cm2)
+    Opening { from: doorway.clean, to: doorway.dirty, area_cm2 }
+  })
+}
