@@ -10,6 +10,12 @@ pub data Controls {
   is_door_open: List<Bool>,
 }
 
+pub spec fn Controls.fits(self, suite: Suite) -> Bool {
+  @setpoints.size == suite.rooms.size
+    and @hoods.size == suite.hoods.size
+    and @is_door_open.size == suite.doorways.size
+}
+
 // At first every door and sash is closed, and every hood is idle.
 pub fn Controls.initial(suite: Suite) -> Controls {
   Controls {

@@ -32,7 +32,59 @@ fn locate(suite: Suite, address: Size) -> (Block, Int) fails Exception {
   fail Exception.illegal_address
 }
 
+// README.md's table of holding registers. It shares nothing with the code, so that it can judge it.
+spec fn register(controls: Controls, address: Int) -> u16? {
+  if address == 0 { return controls.exhaust_capacity }
+  if address < 2_000 { return u16.wrap(try controls.setpoints.get(address - 1_000)) }
+  if address < 3_000 {
+    return u16((try controls.hoods.get(address - 2_000)).sash_mm)
+  }
+
+  if address < 4_000 {
+    return flag((try controls.hoods.get(address - 3_000)).is_in_use)
+  }
+
+  flag(try controls.is_door_open.get(address - 4_000))
+}
+
+spec fn flag(is_set: Bool) -> u16 {
+  if is_set { 1 } else { 0 }
+}
+
+// The registers from `start` on hold these values, and every other is as it was.
+spec fn is_written(before: Controls, after: Controls, start: Int, values: [u16]) -> Bool {
+  every address: Int {
+    if start <= address < start + values.size {
+      register(after, address) == values[address - start]
+    } else {
+      register(after, address) == register(before, address)
+    }
+  }
+}
+
+spec fn changes_nothing(before: Controls, start: Int, values: [u16]) -> Bool {
+  every i, value in values { register(before, start + i) == value }
+}
+
+// The change names the first register that gets a new value, and counts all those that do.
+spec fn describes(change: Change, before: Controls, start: Int, values: [u16]) -> Bool {
+  first = change.address - start
+  0 <= first < values.size
+    and changes_nothing(before, start, values[..first])
+    and register(before, change.address) == change.previous
+    and change.value == values[first]
+    and change.value != change.previous
+    and change.register_count
+      == range_list(0, values.size).count(i => register(before, start + i) != values[i])
+}
+
 pub fn value_at(state: Simulation, address: Size) -> u16 fails Exception {
+  claim if register(state.controls, address) is some(value) {
+    succeeds and result == value
+  } else {
+    fails :illegal_address
+  }
+
   (block, index) = locate(state.suite, address)
   controls = state.controls
   match block {
@@ -47,17 +99,49 @@ pub fn value_at(state: Simulation, address: Size) -> u16 fails Exception {
 // Writes all the values as one change, or fails and writes none of them.
 pub fn write(edit state: Simulation, start: u16, values: [u16]) {
   claim if fails { identical(state, old state) }
+  claim state.suite == old state.suite
+  claim if succeeds {
+    is_written(old state.controls, state.controls, start, values)
+  }
+
+  // An accepted write is the next event, unless it changes nothing.
+  claim if changes_nothing(old state.controls, start, values) {
+    identical(state, old state)
+  } else if succeeds {
+    state.latest_event is some(event)
+      and event.number == (old state).event_count() + 1
+      and describes(event.change, old state.controls, start, values)
+  }
 
   var controls = state.controls
-  for offset, value in values { set(edit controls, state.suite, start + offset, value) }
+  for offset, value in values {
+    invariant controls.fits(state.suite)
+    invariant is_written(state.controls, controls, start, values[..offset])
+
+    set(edit controls, state.suite, start + offset, value)
+  }
 
   // Building software often writes the same values again and again, and that isn't an event.
   if find_change(state, start, values) is some(change) { state.apply(controls, change) }
 }
 
 fn find_change(state: Simulation, start: u16, values: [u16]) -> Change? fails Exception {
+  claim if succeeds {
+    if result is some(change) {
+      describes(change, state.controls, start, values)
+    } else {
+      changes_nothing(state.controls, start, values)
+    }
+  }
+
   var found: Change? = none
   for offset, value in values {
+    invariant if found is some(change) {
+      describes(change, state.controls, start, values[..offset])
+    } else {
+      changes_nothing(state.controls, start, values[..offset])
+    }
+
     previous = value_at(state, start + offset)
     if value == previous { continue }
 
@@ -72,6 +156,10 @@ fn find_change(state: Simulation, start: u16, values: [u16]) -> Change? fails Ex
 }
 
 fn set(edit controls: Controls, suite: Suite, address: Size, value: u16) fails Exception {
+  proved require controls.fits(suite)
+  claim controls.fits(suite)
+  claim if succeeds { is_written(old controls, controls, address, [value]) }
+
   (block, index) = locate(suite, address)
   match block {
     :exhaust_capacity => controls.exhaust_capacity = value

@@ -21,6 +21,7 @@ pub type Simulation {
   // that a caller who polls slowly still learns of it.
   pub readonly reversal_causes: List<Event?>,
 }
+  claim @controls.fits(@suite)
   claim @reversal_causes.size == @doorways.size
   claim readings.measure(@suite, @controls, @hoods)
     == Readings { rooms: @rooms, doorways: @doorways }
@@ -54,6 +55,7 @@ pub fn Simulation.new(take suite: Suite) -> Simulation {
 }
 
 pub fn Simulation.apply(edit self, take controls: Controls, change: Change) {
+  proved require controls.fits(@suite)
   claim if succeeds { @controls == controls and @suite == old @suite }
   claim if fails { identical(self, old self) }
   claim if succeeds {
@@ -88,6 +90,8 @@ fn Simulation.is_reversed(self, doorway: Size) -> Bool { @doorways[doorway].dire
 
 // Works out the steady state that these controls lead to, unless it has to be refused.
 fn settle(take suite: Frozen<Suite>, take controls: Controls) -> Simulation {
+  proved require controls.fits(suite)
+
   hoods = exhaust.share(controls.exhaust_capacity, suite.hoods, controls.hoods)
   Readings { rooms, doorways } =
     readings.measure(suite, controls, hoods) else fail Refusal.off_scale
