@@ -1,7 +1,7 @@
 // The holding registers, which are the simulation's controls.
 import ./controls { Controls }
 import ./modbus { Exception }
-import ./simulation { Change, Simulation }
+import ./simulation { Change, Refusal, Simulation }
 import ./suite { SashHeight, Suite }
 
 // A block holds one setting for every room, hood or doorway, so one write can change several.
@@ -49,6 +49,19 @@ spec fn register(controls: Controls, address: Int) -> u16? {
 
 spec fn flag(is_set: Bool) -> u16 {
   if is_set { 1 } else { 0 }
+}
+
+// The register exists, and may hold this value.
+spec fn is_valid(suite: Suite, address: Int, value: u16) -> Bool {
+  address == 0
+    or suite.rooms.get(address - 1_000) is not none
+    or (suite.hoods.get(address - 2_000) is some(hood) and value <= hood.max_sash_mm)
+    or (suite.hoods.get(address - 3_000) is not none and value <= 1)
+    or (suite.doorways.get(address - 4_000) is not none and value <= 1)
+}
+
+spec fn are_valid(suite: Suite, start: Int, values: [u16]) -> Bool {
+  every i, value in values { is_valid(suite, start + i, value) }
 }
 
 // The registers from `start` on hold these values, and every other is as it was.
@@ -104,6 +117,14 @@ pub fn write(edit state: Simulation, start: u16, values: [u16]) {
     is_written(old state.controls, state.controls, start, values)
   }
 
+  // A valid write is accepted if it's safe. Only a valid one is called unsafe.
+  claim if are_valid(state.suite, start, values) {
+    propose(old state, start, values) returns wanted
+      and if simulation.is_safe(state.suite, wanted) { succeeds } else { fails Refusal(_) }
+  } else {
+    fails Exception(_)
+  }
+
   // An accepted write is the next event, unless it changes nothing.
   claim if changes_nothing(old state.controls, start, values) {
     identical(state, old state)
@@ -113,19 +134,36 @@ pub fn write(edit state: Simulation, start: u16, values: [u16]) {
       and describes(event.change, old state.controls, start, values)
   }
 
-  var controls = state.controls
-  for offset, value in values {
-    invariant controls.fits(state.suite)
-    invariant is_written(state.controls, controls, start, values[..offset])
-
-    set(edit controls, state.suite, start + offset, value)
-  }
+  controls = propose(state, start, values)
 
   // Building software often writes the same values again and again, and that isn't an event.
   if find_change(state, start, values) is some(change) { state.apply(controls, change) }
 }
 
+// Returns the controls as they would be after this write.
+fn propose(state: Simulation, start: u16, values: [u16]) -> Controls fails Exception {
+  claim succeeds == are_valid(state.suite, start, values)
+  claim if succeeds {
+    result.fits(state.suite) and is_written(state.controls, result, start, values)
+  }
+
+  claim if succeeds and changes_nothing(state.controls, start, values) { result == state.controls }
+
+  var controls = state.controls
+  for offset, value in values {
+    invariant controls.fits(state.suite)
+    invariant are_valid(state.suite, start, values[..offset])
+    invariant is_written(state.controls, controls, start, values[..offset])
+    invariant if changes_nothing(state.controls, start, values) { controls == state.controls }
+
+    set(edit controls, state.suite, start + offset, value)
+  }
+
+  controls
+}
+
 fn find_change(state: Simulation, start: u16, values: [u16]) -> Change? fails Exception {
+  claim if are_valid(state.suite, start, values) { succeeds }
   claim if succeeds {
     if result is some(change) {
       describes(change, state.controls, start, values)
@@ -158,7 +196,9 @@ fn find_change(state: Simulation, start: u16, values: [u16]) -> Change? fails Ex
 fn set(edit controls: Controls, suite: Suite, address: Size, value: u16) fails Exception {
   proved require controls.fits(suite)
   claim controls.fits(suite)
+  claim succeeds == is_valid(suite, address, value)
   claim if succeeds { is_written(old controls, controls, address, [value]) }
+  claim if register(old controls, address) == value { controls == old controls }
 
   (block, index) = locate(suite, address)
   match block {

@@ -26,6 +26,7 @@ pub type Simulation {
   claim readings.measure(@suite, @controls, @hoods)
     == Readings { rooms: @rooms, doorways: @doorways }
   claim is_contained(@suite.doorways, @doorways)
+  claim is_safe(@suite, @controls)
   claim exhaust.follows_controls(@hoods, @suite.hoods, @controls.hoods)
   claim exhaust.serves_in_use_first(@hoods)
   claim exhaust.uses_capacity_well(@hoods, @controls.exhaust_capacity)
@@ -35,6 +36,16 @@ spec fn is_contained(doorways: [Doorway], shown: [DoorwayReading]) -> Bool {
   shown.size == doorways.size and every i, doorway in doorways {
     if doorway.is_protected { shown[i].direction == :clean_to_dirty }
   }
+}
+
+// The steady state under these controls fits the registers, and keeps every protected flow going.
+pub spec fn is_safe(suite: Suite, controls: Controls) -> Bool {
+  predict(suite, controls) is some(steady) and is_contained(suite.doorways, steady.doorways)
+}
+
+fn predict(suite: Suite, controls: Controls) -> Readings? {
+  hoods = exhaust.share(controls.exhaust_capacity, suite.hoods, controls.hoods)
+  readings.measure(suite, controls, hoods)
 }
 
 pub type Refusal = reverses(doorway: Text) | stops(doorway: Text) | off_scale
@@ -50,12 +61,15 @@ pub Refusal is Shown {
 }
 
 pub fn Simulation.new(take suite: Suite) -> Simulation {
+  claim succeeds == is_safe(suite, Controls.initial(suite))
+
   controls = Controls.initial(suite)
   settle(Frozen.of(suite), controls)
 }
 
 pub fn Simulation.apply(edit self, take controls: Controls, change: Change) {
   proved require controls.fits(@suite)
+  claim succeeds == is_safe(old @suite, controls)
   claim if succeeds { @controls == controls and @suite == old @suite }
   claim if fails { identical(self, old self) }
   claim if succeeds {
@@ -91,6 +105,7 @@ fn Simulation.is_reversed(self, doorway: Size) -> Bool { @doorways[doorway].dire
 // Works out the steady state that these controls lead to, unless it has to be refused.
 fn settle(take suite: Frozen<Suite>, take controls: Controls) -> Simulation {
   proved require controls.fits(suite)
+  claim succeeds == is_safe(suite, controls)
 
   hoods = exhaust.share(controls.exhaust_capacity, suite.hoods, controls.hoods)
   Readings { rooms, doorways } =
