@@ -1,5 +1,6 @@
 // The holding registers, which are the simulation's controls.
 import ./controls { Controls }
+import ./input_registers
 import ./modbus { Exception }
 import ./simulation { Change, Refusal, Simulation }
 import ./suite { SashHeight, Suite }
@@ -133,6 +134,9 @@ pub fn write(edit state: Simulation, start: u16, values: [u16]) {
       and event.number == (old state).event_count() + 1
       and describes(event.change, old state.controls, start, values)
   }
+
+  // That event is shown at each doorway that the write reverses, and at no other.
+  claim input_registers.shows_causes(old state, state)
 
   controls = propose(state, start, values)
 

@@ -42,7 +42,75 @@ fn locate(suite: Suite, address: Size) -> (Block, Int) fails Exception {
   fail Exception.illegal_address
 }
 
+// README.md's table of input registers. It shares nothing with the code, so that it can judge it.
+spec fn register(state: Simulation, address: Int) -> Int? {
+  index = address % 1_000
+  match address {
+    0 => state.suite.rooms.size
+    1 => state.suite.hoods.size
+    2 => state.suite.doorways.size
+    10..=15 => event_word(state.latest_event, address - 10)
+    1_000..=1_999 => Int((try state.rooms.get(index)).pressure).floor_mod(65_536)
+    2_000..=2_999 => Int((try state.rooms.get(index)).supply)
+    3_000..=3_999 => match (try state.rooms.get(index)).valve {
+      :holding => 0
+      :fully_open => 1
+      :at_minimum => 2
+    }
+    4_000..=4_999 => Int((try state.hoods.get(index)).needed)
+    5_000..=5_999 => Int((try state.hoods.get(index)).drawn)
+    6_000..=6_999 => {
+      flow = try state.hoods.get(index)
+      if flow.drawn < flow.needed { 1 } else { 0 }
+    }
+    7_000..=7_999 => match (try state.doorways.get(index)).direction {
+      :still => 0
+      :clean_to_dirty => 1
+      :reversed => 2
+    }
+    8_000..=8_999 => Int((try state.doorways.get(index)).flow)
+    10_000..=15_999 => {
+      offset = address - 10_000
+      event_word(try state.reversal_causes.get(offset / 6), offset % 6)
+    }
+    else => none
+  }
+}
+
+spec fn event_word(event: Event?, word: Int) -> Int {
+  Event { number, change } = event else return 0
+  match word {
+    0 => number.floor_div(65_536).floor_mod(65_536)
+    1 => number.floor_mod(65_536)
+    2 => change.address
+    3 => change.previous
+    4 => change.value
+    else => change.register_count
+  }
+}
+
+// Where a doorway's direction has come to read 2, its six registers show the latest event. At every
+// other doorway they're as they were.
+pub spec fn shows_causes(before: Simulation, after: Simulation) -> Bool {
+  every i in 0..before.suite.doorways.size {
+    every word in 0..6 {
+      address = 10_000 + 6 * i + word
+      if register(after, 7_000 + i) == 2 and register(before, 7_000 + i) != 2 {
+        register(after, address) == register(after, 10 + word)
+      } else {
+        register(after, address) == register(before, address)
+      }
+    }
+  }
+}
+
 pub fn value_at(state: Simulation, address: Size) -> u16 fails Exception {
+  claim if register(state, address) is some(value) {
+    succeeds and result == value
+  } else {
+    fails :illegal_address
+  }
+
   // A hood's alarm is raised exactly when that hood gets less than it needs.
   claim every hood, flow in state.hoods {
     if address == 6_000 + hood {

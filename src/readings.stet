@@ -15,6 +15,8 @@ pub data Readings { rooms: List<RoomReading>, doorways: List<DoorwayReading> }
 
 // Returns the steady readings, or none if one of them would be too large for its register.
 pub fn measure(suite: Suite, controls: Controls, hoods: [HoodFlow]) -> Readings? {
+  claim if result is some(shown) { shown.rooms.size == suite.rooms.size }
+
   air = airflow.solve(ducts(suite, controls, hoods), openings(suite, controls))
   var measured = Readings { rooms: [], doorways: [] }
   for room in air.rooms { measured.rooms.push(try measure_room(room)) }

@@ -22,6 +22,7 @@ pub type Simulation {
   pub readonly reversal_causes: List<Event?>,
 }
   claim @controls.fits(@suite)
+  claim @rooms.size == @suite.rooms.size
   claim @reversal_causes.size == @doorways.size
   claim readings.measure(@suite, @controls, @hoods)
     == Readings { rooms: @rooms, doorways: @doorways }
@@ -30,6 +31,13 @@ pub type Simulation {
   claim exhaust.follows_controls(@hoods, @suite.hoods, @controls.hoods)
   claim exhaust.serves_in_use_first(@hoods)
   claim exhaust.uses_capacity_well(@hoods, @controls.exhaust_capacity)
+  claim (@latest_event?.number else 0) >= 0
+  // No doorway blames an event that hasn't happened, and a protected one blames none.
+  claim every i, cause in @reversal_causes {
+    if cause is some(event) {
+      1 <= event.number <= (@latest_event?.number else 0) and not @suite.doorways[i].is_protected
+    }
+  }
 
 // Air flows from the clean side to the dirty side of every protected doorway.
 spec fn is_contained(doorways: [Doorway], shown: [DoorwayReading]) -> Bool {
@@ -62,6 +70,7 @@ pub Refusal is Shown {
 
 pub fn Simulation.new(take suite: Suite) -> Simulation {
   claim succeeds == is_safe(suite, Controls.initial(suite))
+  claim if succeeds { result.latest_event is none }
 
   controls = Controls.initial(suite)
   settle(Frozen.of(suite), controls)
