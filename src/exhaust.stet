@@ -27,6 +27,7 @@ pub spec fn follows_controls(flows: [HoodFlow], hoods: [Hood], controls: [HoodCo
   flows.size == hoods.size and controls.size == hoods.size and every i, flow in flows {
     flow.is_in_use == controls[i].is_in_use
       and is_enough(flow.needed, hoods[i], controls[i].sash_mm)
+      and not is_enough(flow.needed - 1, hoods[i], controls[i].sash_mm)
   }
 }
 
@@ -34,6 +35,17 @@ pub spec fn serves_in_use_first(flows: [HoodFlow]) -> Bool {
   every short in flows {
     if short.is_in_use and short.drawn < short.needed {
       every other in flows { other.is_in_use or other.drawn == 0 }
+    }
+  }
+}
+
+// Among hoods in use, and among idle ones, none gets anything until the earlier ones have enough.
+pub spec fn serves_in_order(flows: [HoodFlow]) -> Bool {
+  every j, later in flows {
+    every i in 0..j {
+      if flows[i].is_in_use == later.is_in_use and flows[i].drawn < flows[i].needed {
+        later.drawn == 0
+      }
     }
   }
 }
@@ -54,6 +66,7 @@ pub fn share(capacity: LitersPerSecond, hoods: [Hood], controls: [HoodControls])
   require controls.size == hoods.size
   claim follows_controls(result, hoods, controls)
   claim serves_in_use_first(result)
+  claim serves_in_order(result)
   claim uses_capacity_well(result, capacity)
 
   var flows = List.filled_by(hoods.size, i => HoodFlow {
@@ -73,6 +86,7 @@ fn serve(edit flows: List<HoodFlow>, edit spare: LitersPerSecond, is_in_use: Boo
   proved require every flow in flows { flow.is_in_use != is_in_use or flow.drawn == 0 }
   claim flows.size == old flows.size and spare <= old spare
   claim total_drawn(flows) + spare == total_drawn(old flows) + old spare
+  claim if serves_in_order(old flows) { serves_in_order(flows) }
   claim every i, flow in flows {
     was_served((old flows)[i], flow, is_in_use, old spare, spare)
   }

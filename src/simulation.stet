@@ -30,6 +30,7 @@ pub type Simulation {
   claim is_safe(@suite, @controls)
   claim exhaust.follows_controls(@hoods, @suite.hoods, @controls.hoods)
   claim exhaust.serves_in_use_first(@hoods)
+  claim exhaust.serves_in_order(@hoods)
   claim exhaust.uses_capacity_well(@hoods, @controls.exhaust_capacity)
   claim (@latest_event?.number else 0) >= 0
   // No doorway blames an event that hasn't happened, and a protected one blames none.
