@@ -37,7 +37,40 @@ pub fn parse_header(bytes: [u8]) -> Header? {
   }
 }
 
+spec fn word(bytes: [u8], offset: Int) -> Int {
+  256 * Int(bytes.get(offset) else 0) + (bytes.get(offset + 1) else 0)
+}
+
+// The limits here are the Modbus standard's, and don't come from the code's constants.
+spec fn is_well_formed(function: u8, body: [u8]) -> Bool {
+  count = word(body, 2)
+  match function {
+    3 | 4 => body.size == 4 and 1 <= count <= 125
+    6 => body.size == 4
+    16 => 1 <= count <= 123 and body.size == 5 + 2 * count and body[4] == 2 * count
+    else => false
+  }
+}
+
+spec fn means(function: u8, body: [u8], request: Request) -> Bool {
+  match request {
+    :read_holding(start, count) =>
+      function == 3 and start == word(body, 0) and count == word(body, 2)
+    :read_input(start, count) => function == 4 and start == word(body, 0) and count == word(body, 2)
+    :write(start, values) => {
+      first = if function == 6 { 2 } else { 5 }
+      (function == 6 or function == 16)
+        and start == word(body, 0)
+        and body.size == first + 2 * values.size
+        and every i, value in values { value == word(body, first + 2 * i) }
+    }
+  }
+}
+
 pub fn parse_request(function: u8, body: [u8]) -> Request fails Exception {
+  claim succeeds == is_well_formed(function, body)
+  claim if succeeds { means(function, body, result) }
+
   match function {
     3 => :read_holding(word_at(body, 0), read_count(body))
     4 => :read_input(word_at(body, 0), read_count(body))
@@ -84,6 +117,10 @@ pub fn to_flag(value: u16) -> Bool fails Exception {
 
 pub fn read_reply(function: u8, values: [u16]) -> List<u8> {
   require values.size <= max_read_count
+  claim result.size == 2 + 2 * values.size
+    and result[0] == function
+    and result[1] == 2 * values.size
+  claim every i, value in values { word(result, 2 + 2 * i) == value }
 
   var pdu: List<u8> = [function, u8(2 * values.size)]
   for value in values { pdu.put_be16(value) }

@@ -32,6 +32,21 @@ pub fn handle_connection(edit connection: listener.Connection) {
 }
 
 fn answer(function: u8, body: [u8]) -> List<u8> fails Exception {
+  // Nothing is written but what the request asks for.
+  claim before holding_registers.write(_, start, values) {
+    last modbus.parse_request(function, body) returned request and request == :write(start, values)
+  }
+
+  // Whether a well-formed write is confirmed or refused is up to the registers alone.
+  // A change may be tried on more than one draft, of which only the last is kept.
+  claim if modbus.parse_request(function, body) returns request and request is :write(_, _) {
+    if succeeds {
+      last holding_registers.write returned _
+    } else {
+      holding_registers.write failed _
+    }
+  }
+
   match modbus.parse_request(function, body) {
     :read_holding(start, count) =>
       modbus.read_reply(function, read_registers(start, count, holding_registers.value_at))
