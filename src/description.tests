@@ -1,4 +1,5 @@
-import ./fixtures { example, suite_of }
+import random
+import ./fixtures { draw_suite, example, suite_of }
 
 fn edited(from: Str, to: Str) -> Suite { suite_of(example.replace(from, to)) }
 
@@ -8,6 +9,45 @@ test "names become positions, and pascals become tenths" {
   expect described.doorways[0].clean == :outside and described.doorways[0].dirty == :room(0)
   expect described.doorways.map(way => way.is_protected) == [false, true, true, false, true]
   expect described.hoods.map(hood => hood.room) == [1, 2, 2]
+}
+
+fn name_of(space: Space, rooms: [Room]) -> Text {
+  if space is :room(room) { rooms[room].name } else { "outside" }
+}
+
+fn describe(drawn: Suite) -> Description {
+  Description {
+    exhaust_capacity_lps: drawn.initial_exhaust_capacity,
+    rooms: drawn.rooms.map(room => RoomEntry {
+      name: room.name,
+      setpoint_pa: Setpoint(Pascals.units(room.initial_setpoint)),
+      min_supply_lps: room.min_supply,
+      max_supply_lps: room.max_supply,
+      general_exhaust_lps: room.general_exhaust,
+    }),
+    doorways: drawn.doorways.map(doorway => DoorwayEntry {
+      name: doorway.name,
+      clean: name_of(doorway.clean, drawn.rooms),
+      dirty: name_of(doorway.dirty, drawn.rooms),
+      gap_cm2: doorway.gap_cm2,
+      door_cm2: doorway.door_cm2,
+      protected: doorway.is_protected,
+    }),
+    hoods: drawn.hoods.map(hood => HoodEntry {
+      name: hood.name,
+      room: drawn.rooms[hood.room].name,
+      width_mm: hood.width_mm,
+      max_sash_mm: hood.max_sash_mm,
+      face_velocity_mps: hood.face_velocity,
+      min_exhaust_lps: hood.min_exhaust,
+    }),
+  }
+}
+
+test "any suite reads back from its description" (seed: u64) {
+  var rng = random.new(seed)
+  drawn = draw_suite(edit rng)
+  expect suite_of(json.encode(describe(drawn))) == drawn
 }
 
 test "a mistake says what it's about" {

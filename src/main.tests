@@ -255,6 +255,25 @@ test "a client may pause between frames, but not inside one" with scenarios {
   })
 }
 
+test "a client that is silent for 15 minutes is disconnected" with scenarios {
+  with_server(() => {
+    expect holding(0) == [1200]
+    wait(15m)
+    expect write_bytes("a", [], 5s).is_closed()
+  })
+}
+
+test "a restart forgets every setting and event" with scenarios {
+  with_server(() => {
+    at_first = every_register()
+    expect write(3000, [1]) is none and write(2000, [440]) is none and input(7003) == [2]
+    scenarios.close("a")
+    send_sigterm()
+    scenarios.start([])
+    expect every_register() == at_first
+  })
+}
+
 test "a shutdown doesn't wait for an idle client" with scenarios {
   with_server(() => {
     expect holding(0) == [1200]
