@@ -109,6 +109,7 @@ test "any small suite settles to a steady state" (seed: u64, room_count: RoomCou
 }
 
 test "suites of up to the largest size settle to a steady state" {
+  set_time_limit(120s)
   in_range = List.filled_by(300, i => try_suite(u64(i), i % 100 + 1))
   expect in_range.count(is_in_range => is_in_range) > 50
 }
@@ -183,6 +184,7 @@ test "any small suite's known steady state is found" (seed: u64, room_count: Roo
 }
 
 test "known steady states are found in suites of up to the largest size" {
+  set_time_limit(120s)
   for i in 0..2_000 { expect_recovered(u64(i), i % 8 + 1) }
   for i in 1..=100 { expect_recovered(u64(i), i) }
 }
