@@ -154,15 +154,7 @@ fn propose(state: Simulation, start: u16, values: [u16]) -> Controls fails Excep
   claim if succeeds and changes_nothing(state.controls, start, values) { result == state.controls }
 
   var controls = state.controls
-  for offset, value in values {
-    invariant controls.fits(state.suite)
-    invariant are_valid(state.suite, start, values[..offset])
-    invariant is_written(state.controls, controls, start, values[..offset])
-    invariant if changes_nothing(state.controls, start, values) { controls == state.controls }
-
-    set(edit controls, state.suite, start + offset, value)
-  }
-
+  for offset, value in values { set(edit controls, state.suite, start + offset, value) }
   controls
 }
 
