@@ -20,6 +20,10 @@
 6. A reversed doorway names the event that started the reversal, whatever has happened since.
 7. The air that enters a room equals the air that leaves, and the room is at its intended pressure
    unless its supply valve can go no further.
+8. A write whose addresses and values are valid is accepted, unless it would break rule 1 or put a
+   reading off its register's scale.
+9. An accepted write sets the holding registers that it names and no others. If it changes any, it
+   is the next event, and that event describes it.
 
 ## Other rules
 - Among hoods in use, and then among idle ones, those that are described first are served first and
@@ -29,6 +33,7 @@
 - A setpoint that the valve can't reach is accepted, if the airflow that results is safe.
 - A setting is refused if a room would be outside -3276.8 to 3276.7 Pa, or a doorway would pass over
   65,535 L/s, since no register could show that. Fans don't stall, so a tight room can get there.
+- A write that has both a bad address and a bad value gets the exception for whichever comes first.
 - A flow under 0.01 L/s is still. One under 0.5 L/s has a direction, though its size reads 0.
 - Nothing is saved. Each start has every door and sash closed and every hood idle, and the server
   won't start if it would refuse that state.

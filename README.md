@@ -101,23 +101,44 @@ leakage makes up the rest. Only steady states are simulated.
 ## What's proved and what's tested
 
 Proved, for every suite and every series of writes:
+- A write is accepted exactly when it's valid and safe. It's valid if each register exists and may
+  hold its value. It's safe if the solver's answer fits the registers, and has air flowing from clean
+  to dirty at every protected doorway.
 - A write that is refused leaves the simulation exactly as it was.
-- No idle hood gets any exhaust while a hood in use is short.
+- An accepted write sets the holding registers that it names, and no others. If it changes any, it's
+  the next event, whose six registers describe it as above.
+- Where a write makes a doorway's direction turn to 2, that doorway's six registers show that write's
+  event. No other doorway's six change.
+- Each address in the tables above shows that part of the simulation, and no other can be read.
+- No idle hood gets any exhaust while a hood in use is short. Within each of those two groups, no
+  hood gets any while one that was described earlier is short.
 - The hoods never draw more than the capacity, and none is short while some is spare.
-- What a hood is said to need covers its minimum and its face velocity. Its alarm register is 1
-  exactly when it draws less than that.
+- What a hood is said to need is the least that covers its minimum and its face velocity. Its alarm
+  register is 1 exactly when it draws less than that.
 - The solved pressures and flows are never out of date with the settings.
-- An event is recorded as the cause at each doorway that it reverses, and at no other.
+- Every well-formed request for function 3, 4, 6 or 16 is decoded as it was sent, and no other is. A
+  write is confirmed only if it was accepted.
 
 Checked at the start and on every change:
 - The solved flow at each protected doorway is from clean to dirty. It's proved that no state gets
   past this check, so that such a doorway's register always reads 1.
+- The air balances, or the solver doesn't answer.
+
+The proofs take the solver's readings as given, and say nothing about a request that panics, as one
+would if the solver didn't finish. The proofs about reading cover one register at a time.
 
 Only tested:
-- That the solver finishes, and that its pressures, flows and directions are right. It's compared
-  with cases worked by hand, and with the physical laws on random suites. It also checks that the air
-  balances before it answers.
-- Reading the description, the rest of the register map, Modbus framing, and clients that act at the
-  same time.
+- That the solver finishes, and that its pressures and flows are right. It's compared with cases
+  worked by hand, and with the physical laws on random suites. On random suites whose answer is
+  known, it has to come within 0.005 Pa and 0.005 L/s. A register can still be one step off where
+  the true value is that close to halfway between two.
+- That the solver is given the right rooms and openings, that its answer becomes the right readings
+  and directions, and the settings at the start. Random writes to random suites are compared with a
+  plain model, which says how each has to end and what every register then holds. The model uses the
+  same solver, so the registers are also checked against the flow formula and the balance of air.
+- Reading the description, Modbus headers, gathering registers into a reply, the exceptions' codes,
+  timeouts, and clients that act at the same time.
+
+Closing an idle connection when the server is full is left to the listener, and isn't tested here.
 
 On the largest suite, a write takes about 6 ms, and the server about 16 MB.

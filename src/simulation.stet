@@ -52,6 +52,7 @@ pub spec fn is_safe(suite: Suite, controls: Controls) -> Bool {
   predict(suite, controls) is some(steady) and is_contained(suite.doorways, steady.doorways)
 }
 
+// Only the claims call this. It runs the solver, so they take its answers as right.
 fn predict(suite: Suite, controls: Controls) -> Readings? {
   hoods = exhaust.share(controls.exhaust_capacity, suite.hoods, controls.hoods)
   readings.measure(suite, controls, hoods)
