@@ -321,6 +321,23 @@ test "a tight room shows the pressure that the formula gives" with scenarios {
   })
 }
 
+test "a safe setting is accepted with hundreds of large doors open" with scenarios {
+  door = `{ "name": "door", "clean": "hall", "dirty": "bay", "gap_cm2": 100, "door_cm2": 65535 },`
+  hangar = concat([
+    `{ "exhaust_capacity_lps": 0, "hoods": [], "rooms": [`,
+    `{ "name": "hall", "setpoint_pa": -10, "min_supply_lps": 0, "max_supply_lps": 1000 },`,
+    `{ "name": "bay", "setpoint_pa": -10, "min_supply_lps": 0, "max_supply_lps": 0,`,
+    `"general_exhaust_lps": 500 }], "doorways": [`,
+    door.repeat(492),
+    `{ "name": "entrance", "clean": "outside", "dirty": "hall", "gap_cm2": 100 }] }`,
+  ])
+  scenarios.run(main, settings: arguments, files: [("suite.json", hangar)], () => {
+    for first in 0..492 by 123 { expect write(4000 + first, List.filled(123, 1)) is none }
+    expect write(1000, [-49]) is none and input(1000, 2) == [-49, -49]
+    expect input(2000, 2) == [482, 0]  // The other 18.3 L/s comes in at the entrance.
+  })
+}
+
 test "a suite can't start with a protected doorway reversed" with scenarios {
   expect_no_start(example.replace(`"setpoint_pa": -30`, `"setpoint_pa": -9`), "store door")
 }
