@@ -191,3 +191,34 @@ test "known steady states are found in suites of up to the largest size" {
 
 // Here the air balances down to rounding errors while a pressure is still 0.0012 Pa off.
 test "the worst of a million known steady states is found" { expect_recovered(41_819, 12) }
+
+// In a real building many rooms and doors are alike, and one room may have most of the doors. Their
+// rounding errors then add up, where those in the suites above cancel out.
+fn expect_alike_rooms_steady(seed: u64, room_count: Size) {
+  var rng = random.new(seed)
+  setpoint = (draw(edit rng, 10_000) - draw(edit rng, 10_000)) / 10
+  alike = Ducts { setpoint, min_supply: 20, max_supply: 25, exhaust: draw(edit rng, 50) }
+  var rooms = List.filled(room_count, alike)
+  if rng.chance(0.5) {
+    rooms[0] = Ducts { setpoint, min_supply: 0, max_supply: 6_000, exhaust: 3_000 }
+  }
+
+  // The entrance is wide enough to keep every pressure in the registers' range.
+  var openings: List<Opening> = [Opening { from: :outside, to: :room(0), area_cm2: 1_000 }]
+  area_cm2 = F64(rng.between(20_000, 131_070))
+  is_row = rng.chance(0.5)
+  for i in 0..rng.between(room_count, suite.max_items - 1) {
+    room = Size(1 + i % (room_count - 1))
+    neighbor = if is_row { Size(room - 1) } else { 0 }
+    openings.push(Opening { from: :room(neighbor), to: :room(room), area_cm2 })
+  }
+
+  expect_steady(rooms, openings, solve(rooms, openings))
+}
+
+test "suites of alike rooms settle, with up to the most doorways" {
+  set_time_limit(120s)
+  for i in 0..500 {
+    expect_alike_rooms_steady(u64(i), [2, 3, 10, 30, 100][i % 5])
+  }
+}
