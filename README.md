@@ -141,4 +141,5 @@ Only tested:
 
 Closing an idle connection when the server is full is left to the listener, and isn't tested here.
 
-On the largest suite, a write takes about 6 ms, and the server about 16 MB.
+On the largest suite, a write takes about 12 ms, and the server about 16 MB. The slowest of 400,000
+random suites took 0.4 s to solve, and other clients wait for that long.

@@ -8,7 +8,7 @@
 // the openings as linear, with their conductances at the present pressures, and moves toward that
 // network's solution. Such a step always lowers the function (it's Kachanov's method), where
 // Newton's would swing back and forth at a doorway with almost no flow.
-import ./network { Known, Link }
+import ./network { Known, Link, pressure_in }
 import ./suite { Space }
 
 // The flow through one square centimeter at one pascal, for room air at a sharp-edged opening.
@@ -28,7 +28,7 @@ const pressure_tolerance = 0.001
 // Each round about halves the error, so this many more take balanced air down to rounding errors.
 const refining_rounds = 40
 
-// None of two million random suites took over 200.
+// The slowest suite that a search has found, a row of 100 rooms, takes 365.
 const max_rounds = 500
 
 pub data Ducts { setpoint: F64, min_supply: F64, max_supply: F64, exhaust: F64 }
@@ -64,13 +64,6 @@ pub fn solve(rooms: [Ducts], openings: [Opening]) -> Airflow {
   }
 
   panic("the airflow didn't settle")
-}
-
-fn pressure_in(space: Space, pressures: [F64]) -> F64 {
-  match space {
-    :outside => 0
-    :room(room) => pressures[room]
-  }
 }
 
 fn Opening.drop(self, pressures: [F64]) -> F64 {

@@ -16,9 +16,36 @@ type Balance {
 // Returns each room's pressure. Every room needs a chain of links to a known pressure, such as the
 // outside's, which is 0.
 //
+// Rounding errors add up over hundreds of equal doors, enough to keep the air from balancing. So
+// this solves a second time, for how far off its first answer is.
+pub fn pressures(rooms: [Known], links: [Link]) -> List<F64> {
+  estimates = solve(rooms, links)
+  corrections = solve(left_over(rooms, links, estimates), links)
+  List.filled_by(rooms.size, i => estimates[i] + corrections[i])
+}
+
+// Returns the part of each room's inflow that these estimates don't account for.
+fn left_over(rooms: [Known], links: [Link], estimates: [F64]) -> List<Known> {
+  var left = rooms.map(known => if known is :pressure(_) { Known.pressure(0) } else { known })
+  for link in links {
+    flow = link.conductance * (pressure_in(link.from, estimates) - pressure_in(link.to, estimates))
+    if link.from is :room(room) and edit left[room] is :inflow(inflow) { inflow -= flow }
+    if link.to is :room(room) and edit left[room] is :inflow(inflow) { inflow += flow }
+  }
+
+  left
+}
+
+pub fn pressure_in(space: Space, room_pressures: [F64]) -> F64 {
+  match space {
+    :outside => 0
+    :room(room) => room_pressures[room]
+  }
+}
+
 // This is Gaussian elimination, arranged so that conductances are added and never subtracted. That
 // keeps it accurate where an open door conducts millions of times more than a crack.
-pub fn pressures(rooms: [Known], links: [Link]) -> List<F64> {
+fn solve(rooms: [Known], links: [Link]) -> List<F64> {
   var balances = List.filled(rooms.size, Balance { to_rooms: List.filled(rooms.size, 0.0) })
   for link in links {
     if link.from is :room(room) { balances[room].connect(link.to, link.conductance, rooms) }
