@@ -228,6 +228,13 @@ test "a bad request gets an exception, and the connection carries on" with scena
   })
 }
 
+test "a write that runs past its block is a bad address, whatever its values" with scenarios {
+  with_server(() => {
+    expect write(2002, [600, 0]) == 2
+    expect write(2002, [601, 0]) == 2
+  })
+}
+
 test "frames may arrive in pieces, or several at once" with scenarios {
   with_server(() => {
     request = frame(pdu_of(3, [0, 1]))
