@@ -65,6 +65,10 @@ spec fn are_valid(suite: Suite, start: Int, values: [u16]) -> Bool {
   every i, value in values { is_valid(suite, start + i, value) }
 }
 
+spec fn all_exist(controls: Controls, start: Int, count: Size) -> Bool {
+  every i in 0..count { register(controls, start + i) is not none }
+}
+
 // The registers from `start` on hold these values, and every other is as it was.
 spec fn is_written(before: Controls, after: Controls, start: Int, values: [u16]) -> Bool {
   every address: Int {
@@ -122,8 +126,10 @@ pub fn write(edit state: Simulation, start: u16, values: [u16]) {
   claim if are_valid(state.suite, start, values) {
     propose(old state, start, values) returns wanted
       and if simulation.is_safe(state.suite, wanted) { succeeds } else { fails Refusal(_) }
+  } else if all_exist(old state.controls, start, values.size) {
+    fails Exception(:illegal_value)
   } else {
-    fails Exception(_)
+    fails Exception(:illegal_address)
   }
 
   // An accepted write is the next event, unless it changes nothing.
@@ -147,6 +153,14 @@ pub fn write(edit state: Simulation, start: u16, values: [u16]) {
 // Returns the controls as they would be after this write.
 fn propose(state: Simulation, start: u16, values: [u16]) -> Controls fails Exception {
   claim succeeds == are_valid(state.suite, start, values)
+  claim if fails {
+    if all_exist(state.controls, start, values.size) {
+      fails :illegal_value
+    } else {
+      fails :illegal_address
+    }
+  }
+
   claim if succeeds {
     result.fits(state.suite) and is_written(state.controls, result, start, values)
   }
