@@ -33,7 +33,7 @@
 - A setpoint that the valve can't reach is accepted, if the airflow that results is safe.
 - A setting is refused if a room would be outside -3276.8 to 3276.7 Pa, or a doorway would pass over
   65,535 L/s, since no register could show that. Fans don't stall, so a tight room can get there.
-- A write that has both a bad address and a bad value gets the exception for whichever comes first.
+- A write that has both a bad address and a bad value gets the exception for the address.
 - A flow under 0.01 L/s is still. One under 0.5 L/s has a direction, though its size reads 0.
 - Nothing is saved. Each start has every door and sash closed and every hood idle, and the server
   won't start if it would refuse that state.

@@ -65,8 +65,8 @@ spec fn are_valid(suite: Suite, start: Int, values: [u16]) -> Bool {
   every i, value in values { is_valid(suite, start + i, value) }
 }
 
-spec fn all_exist(controls: Controls, start: Int, count: Size) -> Bool {
-  every i in 0..count { register(controls, start + i) is not none }
+spec fn all_exist(controls: Controls, start: Int, values: [u16]) -> Bool {
+  every i, _ in values { register(controls, start + i) is not none }
 }
 
 // The registers from `start` on hold these values, and every other is as it was.
@@ -126,7 +126,7 @@ pub fn write(edit state: Simulation, start: u16, values: [u16]) {
   claim if are_valid(state.suite, start, values) {
     propose(old state, start, values) returns wanted
       and if simulation.is_safe(state.suite, wanted) { succeeds } else { fails Refusal(_) }
-  } else if all_exist(old state.controls, start, values.size) {
+  } else if all_exist(old state.controls, start, values) {
     fails Exception(:illegal_value)
   } else {
     fails Exception(:illegal_address)
@@ -154,7 +154,7 @@ pub fn write(edit state: Simulation, start: u16, values: [u16]) {
 fn propose(state: Simulation, start: u16, values: [u16]) -> Controls fails Exception {
   claim succeeds == are_valid(state.suite, start, values)
   claim if fails {
-    if all_exist(state.controls, start, values.size) {
+    if all_exist(state.controls, start, values) {
       fails :illegal_value
     } else {
       fails :illegal_address
@@ -166,6 +166,9 @@ fn propose(state: Simulation, start: u16, values: [u16]) -> Controls fails Excep
   }
 
   claim if succeeds and changes_nothing(state.controls, start, values) { result == state.controls }
+
+  // Modbus checks every address before it looks at any value.
+  for offset, _ in values { _ = value_at(state, start + offset) }
 
   var controls = state.controls
   for offset, value in values { set(edit controls, state.suite, start + offset, value) }

@@ -23,10 +23,13 @@ pub fn Model.start(suite: Suite) -> Model? {
 }
 
 pub fn Model.write(edit self, start: Int, values: [u16]) -> Outcome {
+  for address in start..start + values.size {
+    if not @holding.has(address) { return :bad_address }
+  }
+
   var next = self, changed = List<Int>()
   for offset, value in values {
     address = start + offset
-    if not @holding.has(address) { return :bad_address }
     if value > @greatest_value(address) { return :bad_value }
     if value != @setting(address) { changed.push(address) }
     next.holding[address] = value
