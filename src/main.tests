@@ -306,6 +306,15 @@ test "a misspelled field can't leave a doorway unprotected" with scenarios {
   expect_no_start(example.replace("protected", "protectd"), "protectd")
 }
 
+test "a misspelled field is a mistake, even where Stet's programs are told only to warn"
+    with scenarios {
+  misspelled = example.replace("protected", "protectd")
+  scenarios.run(main, autostart: false, files: [("suite.json", misspelled)], () => {
+    result = scenarios.run_command("STET_UNKNOWN_KEYS=warn {arguments.join(" ")}")
+    expect result.exit_code == 2 and result.stderr.contains("protectd")
+  })
+}
+
 test "a setting whose pressure no register could hold is refused" with scenarios {
   tight = example.replace(`"gap_cm2": 200`, `"gap_cm2": 1`)
   scenarios.run(main, settings: arguments, files: [("suite.json", tight)], () => {
