@@ -4,6 +4,8 @@
 // over Modbus TCP.
 
 import cli
+import io
+import json
 import net
 import settings
 import shared_state
@@ -35,6 +37,8 @@ fn main() {
 }
 
 fn load(file: Path) -> Simulation fails settings.Invalid {
-  described = settings.json_file<Description>(file)
-  Simulation(described.to_suite()) catch reason { fail settings.invalid("--suite", "{reason}") }
+  // Unlike `settings.json_file`, this has no setting that would let a misspelled `protected` pass.
+  Simulation(json.decode_strict<Description>(io.read(file)).to_suite()) catch reason {
+    fail settings.invalid("--suite", "{reason}")
+  }
 }
