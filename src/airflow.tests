@@ -25,6 +25,16 @@ test "once the valve is at its minimum, the pressure rises" {
   expect is_near(lone_room(100).pressure, 0)
 }
 
+test "rounding doesn't stop a balanced room at 0 Pa from holding its pressure" {
+  neutral = Ducts { setpoint: 0, min_supply: 73, max_supply: 73, exhaust: 73 }
+  closet = Ducts { ..neutral, setpoint: F64(each(-30..30)) / 10 }
+  openings = [
+    Opening { from: :outside, to: :room(0), area_cm2: 300 },
+    Opening { from: :room(0), to: :room(1), area_cm2: 200 },
+  ]
+  expect solve([neutral, closet], openings).rooms[0].valve == :holding
+}
+
 // The first room loses 4 L/s, which can only come in through its 1 cm² gap, and open doors lead on
 // from it to a row of others. Near -2339 Pa, a pascal changes that leak by under 0.001 L/s.
 test "tight rooms reach their pressure, even from a setpoint at which the air all but balances" {

@@ -270,6 +270,34 @@ test "a client that is silent for 15 minutes is disconnected" with scenarios {
   })
 }
 
+// This is the server with room for only two clients.
+fn serve_two_clients() -> u8 {
+  state = Simulation(fixtures.suite_of(example)) catch _ { panic("the example starts") }
+  with Shared = shared_state.new(state) {
+    has_listened = listener.serve(
+      "127.0.0.1",
+      8090,
+      listener.Options { ..talk.options, max_connections: 2 },
+      _ => {},
+      connection => talk.handle_connection(edit connection),
+      (_, _) => {},
+    )
+    if has_listened { 0 } else { 1 }
+  }
+}
+
+test "a full server closes an idle connection for a new client, but not a busy one" with scenarios {
+  scenarios.run(serve_two_clients, () => {
+    expect write(0, [1100], "busy") is none and write(0, [1101], "idle") is none
+    expect write_bytes("early", frame(pdu_of(6, [0, 1102])), 1s).is_closed()
+
+    wait(10s)
+    expect ask(pdu_of(3, [0, 1]), "busy") == [3] + pdu_of(2, [1101])
+    expect write(0, [1103], "late") is none and write(0, [1104], "busy") is none
+    expect write_bytes("idle", [], 1s).is_closed()
+  })
+}
+
 test "a restart forgets every setting and event" with scenarios {
   with_server(() => {
     at_first = every_register()
