@@ -70,6 +70,9 @@ spec fn means(function: u8, body: [u8], request: Request) -> Bool {
 pub fn parse_request(function: u8, body: [u8]) -> Request fails Exception {
   claim succeeds == is_well_formed(function, body)
   claim if succeeds { means(function, body, result) }
+  claim if fails {
+    if function is 3 | 4 | 6 | 16 { fails :illegal_value } else { fails :illegal_function }
+  }
 
   match function {
     3 => :read_holding(word_at(body, 0), read_count(body))
@@ -133,6 +136,9 @@ pub fn write_reply(function: u8, request_body: [u8]) -> List<u8> {
 }
 
 pub fn exception_reply(function: u8, exception: Exception) -> List<u8> {
+  // The top bit is what tells a client that its request wasn't carried out.
+  claim result.size == 2 and result[0] == 128 + function % 128 and result[1] == exception.code
+
   [function | exception_flag, exception.code]
 }
 

@@ -72,6 +72,10 @@ pub Refusal is Shown {
 
 pub fn Simulation.new(take suite: Suite) -> Simulation {
   claim succeeds == is_safe(suite, Controls.initial(suite))
+  claim if succeeds {
+    result.suite == suite and result.controls == Controls.initial(suite)
+  }
+
   claim if succeeds { result.latest_event is none }
 
   controls = Controls.initial(suite)
