@@ -10,6 +10,12 @@
   describe the doorway as unprotected.
 - **When is a hood in use?** When the building software says so, in a register of its own, as it
   would from a presence sensor. A hood that was left with its sash up may be idle.
+- **May closing a sash be refused?** It can be today. In a shortage the exhaust that it frees goes to
+  a starved hood, which may reverse a protected doorway there. The controller could hold that
+  exhaust back instead, but then a hood would be short while some is spare, against rule 4.
+- **Should a reversal name a single register?** It names the whole write, by the first register that
+  it changed, which may have had no part in the reversal. The server could instead search the write
+  for a register to blame, though sometimes it takes several together.
 
 ## Rules that must always hold
 1. Air at a protected doorway always flows from the clean side to the dirty side.
@@ -41,4 +47,5 @@
 - Events are numbered from 1 at each start, and their registers roll over after 32 bits.
 - Every unit id is answered.
 - A connection is closed after a header that isn't Modbus TCP, 15 minutes of silence, or 10 seconds of
-  silence inside a frame. When the server is full, an idle one may be closed for a new client.
+  silence inside a frame. When the server is full, one that has been idle for 5 seconds is closed for
+  a new client. If there is none, the new client is turned away.

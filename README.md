@@ -49,8 +49,8 @@ file has a mistake, the server says what it is and exits with code 2.
 | | `door_cm2` | The area that opening it adds. The default, 0, describes a crack or a grille |
 | | `protected` | Whether air must always flow from clean to dirty. The default is `false` |
 | `hoods` | `room` | The room that it draws from |
-| | `width_mm`, `max_sash_mm` | Its opening, with the sash right up |
-| | `face_velocity_mps`, `min_exhaust_lps` | It needs this speed through its opening, and never less than this flow |
+| | `width_mm`, `max_sash_mm` | Its opening, with the sash right up. At most 10,000 by 3,000 |
+| | `face_velocity_mps`, `min_exhaust_lps` | It needs this speed through its opening, and never less than this flow. The speed is from 0.01 to 2, in steps of 0.01 |
 
 ## Registers
 
@@ -101,9 +101,12 @@ leakage makes up the rest. Only steady states are simulated.
 ## What's proved and what's tested
 
 Proved, for every suite and every series of writes:
-- A write is accepted exactly when it's valid and safe. It's valid if each register exists and may
-  hold its value. It's safe if the solver's answer fits the registers, and has air flowing from clean
-  to dirty at every protected doorway.
+- The simulation keeps the suite that it was given, with the same doorways protected.
+- Provided that the solver finishes, a write is accepted exactly when it's valid and safe. It's valid
+  if each register exists and may hold its value. It's safe if the solver's answer fits the
+  registers, and has air flowing from clean to dirty at every protected doorway.
+- An invalid write is called a bad address if any of its registers is missing, and otherwise a bad
+  value.
 - A write that is refused leaves the simulation exactly as it was.
 - An accepted write sets the holding registers that it names, and no others. If it changes any, it's
   the next event, whose six registers describe it as above.
@@ -116,7 +119,8 @@ Proved, for every suite and every series of writes:
 - What a hood is said to need is the least that covers its minimum and its face velocity. Its alarm
   register is 1 exactly when it draws less than that.
 - The solved pressures and flows are never out of date with the settings.
-- Every well-formed request for function 3, 4, 6 or 16 is decoded as it was sent, and no other is. A
+- Every well-formed request for function 3, 4, 6 or 16 is decoded as it was sent, and no other is.
+  The rest are called a bad value, or an unknown function if they aren't for one of those four. A
   write is confirmed only if it was accepted.
 
 Checked at the start and on every change:
@@ -129,17 +133,16 @@ would if the solver didn't finish. The proofs about reading cover one register a
 
 Only tested:
 - That the solver finishes, and that its pressures and flows are right. It's compared with cases
-  worked by hand, and with the physical laws on random suites. On random suites whose answer is
-  known, it has to come within 0.005 Pa and 0.005 L/s. A register can still be one step off where
-  the true value is that close to halfway between two.
+  worked by hand, and with the physical laws on random suites, some of which have hundreds of equal
+  doors. On random suites whose answer is known, it has to come within 0.005 Pa and 0.005 L/s. A
+  register can still be one step off where the true value is that close to halfway between two, and
+  a valve that just holds its setpoint at its limit may show either state.
 - That the solver is given the right rooms and openings, that its answer becomes the right readings
   and directions, and the settings at the start. Random writes to random suites are compared with a
   plain model, which says how each has to end and what every register then holds. The model uses the
   same solver, so the registers are also checked against the flow formula and the balance of air.
-- Reading the description, Modbus headers, gathering registers into a reply, the exceptions' codes,
-  timeouts, and clients that act at the same time.
-
-Closing an idle connection when the server is full is left to the listener, and isn't tested here.
+- Reading the description, Modbus headers, gathering registers into a reply, the exceptions' numbers,
+  timeouts, a full server, and clients that act at the same time.
 
 On the largest suite, a write takes about 12 ms, and the server about 16 MB. The slowest of 400,000
 random suites took 0.4 s to solve, and other clients wait for that long.
