@@ -1,48 +1,53 @@
 # Notes
 
 ## Open questions
-- **Should the moments after a change be simulated?** The spec only judges steady airflow, so each
-  write goes straight to its steady state. Valves don't lag, and no passing reversal is shown.
-- **Is still air at a protected doorway allowed?** It isn't a reversal, but the spec says that air
-  must keep flowing. So a setting that would stop the flow there is refused too.
-- **Can a fault be forced?** Every write counts as a setting, even an opened door or a cut in exhaust
-  capacity, and may be refused. So only unprotected doorways ever reverse. To study a failure,
-  describe the doorway as unprotected.
-- **When is a hood in use?** When the building software says so, in a register of its own, as it
-  would from a presence sensor. A hood that was left with its sash up may be idle.
-- **May closing a sash be refused?** It can be today. In a shortage the exhaust that it frees goes to
-  a starved hood, which may reverse a protected doorway there. The controller could hold that
-  exhaust back instead, but then a hood would be short while some is spare, against rule 4.
-- **Should a reversal name a single register?** It names the whole write, by the first register that
-  it changed, which may have had no part in the reversal. The server could instead search the write
-  for a register to blame, though sometimes it takes several together.
+- **How is a write judged if it changes both a setting and the drill?** With 1,000 doorways, the last
+  door is at 4999, so one write can run on into 5000 and 5001. If it changes a door, the whole write
+  is judged as a setting, by where it ends up. So it can't raise an alarm, even by starting the
+  drill. If it also ends the drill, it's refused when its doors are unsafe with the drill off: there
+  rules 1 and 9 outrank rule 10. A write that changes no setting is never judged as one.
 
 ## Rules that must always hold
-1. Air at a protected doorway always flows from the clean side to the dirty side.
+1. With the drill off, air at every protected doorway flows from the clean side to the dirty side,
+   and every pressure and flow is what the settings alone give.
 2. A write that is refused leaves every register as it was.
 3. No idle hood gets any exhaust while a hood in use is short of it.
-4. The hoods never draw more than the exhaust capacity, and none is short while some is spare.
+4. The hoods never draw more than the available capacity, and none is short while some is spare.
 5. A hood that gets less than it needs raises its own alarm, and no other hood's.
 6. A reversed doorway names the event that started the reversal, whatever has happened since.
 7. The air that enters a room equals the air that leaves, and the room is at its intended pressure
-   unless its supply valve can go no further.
-8. A write whose addresses and values are valid is accepted, unless it would break rule 1 or put a
-   reading off its register's scale.
+   unless its supply valve has failed or can go no further.
+8. A write whose addresses and values are valid is accepted, unless it would put a reading off its
+   register's scale, or it's a setting that would break rule 1 or 11. During a drill, a setting is
+   also refused if it would be refused with the drill off.
 9. An accepted write sets the holding registers that it names and no others. If it changes any, it
    is the next event, and that event describes it.
+10. Ending a drill is never refused.
+11. No setting makes a protected doorway's direction worse, where clean to dirty is best, then still,
+    then reversed. So none raises a containment alarm, or starts a reversal at a protected doorway.
+12. A protected doorway that isn't flowing from clean to dirty raises its own containment alarm, and
+    names the event that raised it.
 
 ## Other rules
+- A hood is in use when its own register says so, wherever its sash is.
+- Closing a sash may be refused. In a shortage the exhaust that it frees goes to a starved hood, and
+  is never held back, which may reverse a protected doorway there.
+- A reversal or an alarm names the whole write, by the first register that it changed, which may have
+  had no part in it.
 - Among hoods in use, and then among idle ones, those that are described first are served first and
   in full. So a shortage starves few hoods, and not all of them a little.
 - A setting isn't refused for starving a hood. An idle hood raises its alarm too, and an alarm clears
   by itself once the hood has enough.
 - A setpoint that the valve can't reach is accepted, if the airflow that results is safe.
-- A setting is refused if a room would be outside -3276.8 to 3276.7 Pa, or a doorway would pass over
-  65,535 L/s, since no register could show that. Fans don't stall, so a tight room can get there.
+- Fans don't stall, so a tight room can go off scale. Clearing one failure can be refused for that,
+  while others still act.
+- A valve that goes straight from shut or wide open to stuck during a drill keeps that supply, even
+  below its minimum. One that is still marked stuck when the next drill starts sticks anew.
+- A setting that a failure hides, such as closing a forced door, is judged and counted like any other.
 - A write that has both a bad address and a bad value gets the exception for the address.
 - A flow under 0.01 L/s is still. One under 0.5 L/s has a direction, though its size reads 0.
-- Nothing is saved. Each start has every door and sash closed and every hood idle, and the server
-  won't start if it would refuse that state.
+- Nothing is saved. Each start has every door and sash closed, every hood idle, the drill off and no
+  failure prepared, and the server won't start if it would refuse that state.
 - An unprotected doorway that is reversed from the start names no event.
 - Events are numbered from 1 at each start, and their registers roll over after 32 bits.
 - Every unit id is answered.
