@@ -137,10 +137,22 @@ fn expect_refused(start: Int, values: [Int], reason: Str) {
 
 test "a setpoint that would reverse or stop a protected flow changes no register" with scenarios {
   with_server(() => {
-    expect_refused(1001, [-24], `backward at the protected doorway "prep door"`)
-    expect_refused(1001, [-25], `still at the protected doorway "prep door"`)
-    expect_refused(1000, [-30, -110, -210, -100], `backward at the protected doorway "store door"`)
+    expect_refused(1001, [-24], `backward at the protected doorway 1, "prep door"`)
+    expect_refused(1001, [-25], `still at the protected doorway 1, "prep door"`)
+    expect_refused(
+      1000,
+      [-30, -110, -210, -100],
+      `backward at the protected doorway 4, "store door"`,
+    )
     expect write(1001, [-26]) is none
+  })
+}
+
+test "a refusal tells apart doorways that share a name" with scenarios {
+  alike = example.replace("prep door", "door").replace("store door", "door")
+  scenarios.run(main, settings: arguments, files: [("suite.json", alike)], () => {
+    expect_refused(1001, [-24], `doorway 1, door`)
+    expect_refused(2000, [600], `doorway 4, door`)
   })
 }
 

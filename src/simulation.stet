@@ -58,13 +58,17 @@ fn predict(suite: Suite, controls: Controls) -> Readings? {
   readings.measure(suite, controls, hoods)
 }
 
-pub type Refusal = reverses(doorway: Text) | stops(doorway: Text) | off_scale
+pub type Refusal =
+  | reverses(doorway: Size, name: Text)
+  | stops(doorway: Size, name: Text)
+  | off_scale
 
 pub Refusal is Shown {
   fn text(self) -> LogLine {
     match self {
-      :reverses(doorway) => "air would flow backward at the protected doorway {doorway}"
-      :stops(doorway) => "air would stand still at the protected doorway {doorway}"
+      :reverses(doorway, name) =>
+        "air would flow backward at the protected doorway {doorway}, {name}"
+      :stops(doorway, name) => "air would stand still at the protected doorway {doorway}, {name}"
       :off_scale => "a pressure or a flow would be too large for its register"
     }
   }
@@ -138,8 +142,8 @@ fn check_protection(doorways: [Doorway], shown: [DoorwayReading]) {
     if not doorway.is_protected { continue }
     match shown[i].direction {
       :clean_to_dirty => {}
-      :reversed => fail Refusal.reverses(doorway.name)
-      :still => fail Refusal.stops(doorway.name)
+      :reversed => fail Refusal.reverses(i, doorway.name)
+      :still => fail Refusal.stops(i, doorway.name)
     }
   }
 }
