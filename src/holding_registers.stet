@@ -1,25 +1,31 @@
 // The holding registers, which are the simulation's controls.
 import ./controls { Controls }
+import ./drill { Percent, ValveFailure }
 import ./input_registers
 import ./modbus { Exception }
 import ./simulation { Change, Refusal, Simulation }
 import ./suite { SashHeight, Suite }
 
-// A block holds one setting for every room, hood or doorway, so one write can change several.
+// A block holds one control for every room, hood or doorway, so one write can change several.
 table Block        | start: Int {
   exhaust_capacity | 0
   setpoint         | 1_000
   sash             | 2_000
   in_use           | 3_000
   door_open        | 4_000
+  drill_on         | 5_000
+  capacity_lost    | 5_001
+  valve_failure    | 6_000
+  exhaust_stopped  | 7_000
+  door_forced      | 8_000
 }
 
 fn Block.size(self, suite: Suite) -> Size {
   match self {
-    :exhaust_capacity => 1
-    :setpoint => suite.rooms.size
+    :exhaust_capacity | :drill_on | :capacity_lost => 1
+    :setpoint | :valve_failure | :exhaust_stopped => suite.rooms.size
     :sash | :in_use => suite.hoods.size
-    :door_open => suite.doorways.size
+    :door_open | :door_forced => suite.doorways.size
   }
 }
 
@@ -35,17 +41,25 @@ fn locate(suite: Suite, address: Size) -> (Block, Int) fails Exception {
 
 // README.md's table of holding registers. It shares nothing with the code, so that it can judge it.
 spec fn register(controls: Controls, address: Int) -> u16? {
-  if address == 0 { return controls.exhaust_capacity }
-  if address < 2_000 { return u16.wrap(try controls.setpoints.get(address - 1_000)) }
-  if address < 3_000 {
-    return u16((try controls.hoods.get(address - 2_000)).sash_mm)
+  Controls { settings, drill } = controls
+  match address {
+    0 => settings.exhaust_capacity
+    1_000..=1_999 => u16.wrap(try settings.setpoints.get(address - 1_000))
+    2_000..=2_999 => u16((try settings.hoods.get(address - 2_000)).sash_mm)
+    3_000..=3_999 => flag((try settings.hoods.get(address - 3_000)).is_in_use)
+    4_000..=4_999 => flag(try settings.is_door_open.get(address - 4_000))
+    5_000 => flag(drill.is_on)
+    5_001 => u16(drill.capacity_lost)
+    6_000..=6_999 => match try drill.valves.get(address - 6_000) {
+      :working => 0
+      :stuck => 1
+      :shut => 2
+      :wide_open => 3
+    }
+    7_000..=7_999 => flag(try drill.is_exhaust_stopped.get(address - 7_000))
+    8_000..=8_999 => flag(try drill.is_door_forced.get(address - 8_000))
+    else => none
   }
-
-  if address < 4_000 {
-    return flag((try controls.hoods.get(address - 3_000)).is_in_use)
-  }
-
-  flag(try controls.is_door_open.get(address - 4_000))
 }
 
 spec fn flag(is_set: Bool) -> u16 {
@@ -59,6 +73,11 @@ spec fn is_valid(suite: Suite, address: Int, value: u16) -> Bool {
     or (suite.hoods.get(address - 2_000) is some(hood) and value <= hood.max_sash_mm)
     or (suite.hoods.get(address - 3_000) is not none and value <= 1)
     or (suite.doorways.get(address - 4_000) is not none and value <= 1)
+    or (address == 5_000 and value <= 1)
+    or (address == 5_001 and value <= 100)
+    or (suite.rooms.get(address - 6_000) is not none and value <= 3)
+    or (suite.rooms.get(address - 7_000) is not none and value <= 1)
+    or (suite.doorways.get(address - 8_000) is not none and value <= 1)
 }
 
 spec fn are_valid(suite: Suite, start: Int, values: [u16]) -> Bool {
@@ -104,13 +123,18 @@ pub fn value_at(state: Simulation, address: Size) -> u16 fails Exception {
   }
 
   (block, index) = locate(state.suite, address)
-  controls = state.controls
+  Controls { settings, drill } = state.controls
   match block {
-    :exhaust_capacity => controls.exhaust_capacity
-    :setpoint => u16.wrap(controls.setpoints[index])
-    :sash => u16(controls.hoods[index].sash_mm)
-    :in_use => modbus.from_flag(controls.hoods[index].is_in_use)
-    :door_open => modbus.from_flag(controls.is_door_open[index])
+    :exhaust_capacity => settings.exhaust_capacity
+    :setpoint => u16.wrap(settings.setpoints[index])
+    :sash => u16(settings.hoods[index].sash_mm)
+    :in_use => modbus.from_flag(settings.hoods[index].is_in_use)
+    :door_open => modbus.from_flag(settings.is_door_open[index])
+    :drill_on => modbus.from_flag(drill.is_on)
+    :capacity_lost => u16(drill.capacity_lost)
+    :valve_failure => u16(Int(drill.valves[index]))
+    :exhaust_stopped => modbus.from_flag(drill.is_exhaust_stopped[index])
+    :door_forced => modbus.from_flag(drill.is_door_forced[index])
   }
 }
 
@@ -125,7 +149,7 @@ pub fn write(edit state: Simulation, start: u16, values: [u16]) {
   // A valid write is accepted if it's safe. Only a valid one is called unsafe.
   claim if are_valid(state.suite, start, values) {
     propose(old state, start, values) returns wanted
-      and if simulation.is_safe(state.suite, wanted) { succeeds } else { fails Refusal(_) }
+      and if simulation.is_safe(state.suite, wanted.settings) { succeeds } else { fails Refusal(_) }
   } else if all_exist(old state.controls, start, values) {
     fails Exception(:illegal_value)
   } else {
@@ -214,14 +238,22 @@ fn set(edit controls: Controls, suite: Suite, address: Size, value: u16) fails E
   claim if register(old controls, address) == value { controls == old controls }
 
   (block, index) = locate(suite, address)
+  edit settings = controls.settings
+  edit drill = controls.drill
   match block {
-    :exhaust_capacity => controls.exhaust_capacity = value
-    :setpoint => controls.setpoints[index] = i16.wrap(value)
+    :exhaust_capacity => settings.exhaust_capacity = value
+    :setpoint => settings.setpoints[index] = i16.wrap(value)
     :sash => {
       if value > suite.hoods[index].max_sash_mm { fail Exception.illegal_value }
-      controls.hoods[index].sash_mm = SashHeight(value)
+      settings.hoods[index].sash_mm = SashHeight(value)
     }
-    :in_use => controls.hoods[index].is_in_use = modbus.to_flag(value)
-    :door_open => controls.is_door_open[index] = modbus.to_flag(value)
+    :in_use => settings.hoods[index].is_in_use = modbus.to_flag(value)
+    :door_open => settings.is_door_open[index] = modbus.to_flag(value)
+    :drill_on => drill.is_on = modbus.to_flag(value)
+    :capacity_lost => drill.capacity_lost = Percent.of(value) else fail Exception.illegal_value
+    :valve_failure =>
+      drill.valves[index] = ValveFailure.all.get(value) else fail Exception.illegal_value
+    :exhaust_stopped => drill.is_exhaust_stopped[index] = modbus.to_flag(value)
+    :door_forced => drill.is_door_forced[index] = modbus.to_flag(value)
   }
 }

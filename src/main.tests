@@ -107,6 +107,10 @@ test "an open door lets its two sides even out" with scenarios {
   })
 }
 
+fn drill_registers() -> List<Int> {
+  holding(5000, 2) + holding(6000, 4) + holding(7000, 4) + holding(8000, 5)
+}
+
 fn every_register() -> List<Int> {
   [
     holding(0),
@@ -114,6 +118,14 @@ fn every_register() -> List<Int> {
     holding(2000, 3),
     holding(3000, 3),
     holding(4000, 5),
+    drill_registers(),
+    input(10, 6),
+    every_reading(),
+  ].flat_map(values => values)
+}
+
+fn every_reading() -> List<Int> {
+  [
     input(0, 3),
     input(1000, 4),
     input(2000, 4),
@@ -123,7 +135,6 @@ fn every_register() -> List<Int> {
     input(6000, 3),
     input(7000, 5),
     input(8000, 5),
-    input(10, 6),
     input(10_000, 30),
   ].flat_map(values => values)
 }
@@ -396,4 +407,15 @@ test "a safe setting is accepted with hundreds of large doors open" with scenari
 
 test "a suite can't start with a protected doorway reversed" with scenarios {
   expect_no_start(example.replace(`"setpoint_pa": -30`, `"setpoint_pa": -9`), "store door")
+}
+
+test "preparing a failure is an event, and changes no reading" with scenarios {
+  with_server(() => {
+    before = every_reading()
+    expect drill_registers() == List.filled(15, 0)
+    expect write(5001, [100]) is none and write(7001, [1]) is none and write(8004, [1]) is none
+    expect write(6000, [0, 1, 2, 3]) is none and input(10, 6) == [0, 4, 6001, 0, 1, 3]
+    expect drill_registers() == [0, 100, 0, 1, 2, 3, 0, 1, 0, 0, 0, 0, 0, 0, 1]
+    expect every_reading() == before
+  })
 }

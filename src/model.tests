@@ -16,6 +16,10 @@ pub fn Model.start(suite: Suite) -> Model? {
   put(edit model.holding, 2000, List.filled(suite.hoods.size, 0))
   put(edit model.holding, 3000, List.filled(suite.hoods.size, 0))
   put(edit model.holding, 4000, List.filled(suite.doorways.size, 0))
+  put(edit model.holding, 5000, [0, 0])
+  put(edit model.holding, 6000, List.filled(suite.rooms.size, 0))
+  put(edit model.holding, 7000, List.filled(suite.rooms.size, 0))
+  put(edit model.holding, 8000, List.filled(suite.doorways.size, 0))
   put(edit model.input, 0, [suite.rooms.size, suite.hoods.size, suite.doorways.size])
   put(edit model.input, 10, List.filled(6, 0))
   put(edit model.input, 10_000, List.filled(6 * suite.doorways.size, 0))
@@ -64,6 +68,8 @@ fn Model.greatest_value(self, address: Int) -> Int {
   match address / 1000 {
     0 | 1 => 65_535
     2 => @suite.hoods[address - 2000].max_sash_mm
+    5 if address == 5001 => 100
+    6 => 3
     else => 1
   }
 }

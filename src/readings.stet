@@ -1,6 +1,6 @@
 // What the instruments in the rooms and doorways would show, in the registers' units.
 import ./airflow { Ducts, Opening, RoomAir, Valve }
-import ./controls { Controls }
+import ./controls { Settings }
 import ./exhaust { HoodFlow }
 import ./suite { Decipascals, LitersPerSecond, Suite }
 
@@ -14,19 +14,19 @@ pub data DoorwayReading { direction: Direction, flow: LitersPerSecond }
 pub data Readings { rooms: List<RoomReading>, doorways: List<DoorwayReading> }
 
 // Returns the steady readings, or none if one of them would be too large for its register.
-pub fn measure(suite: Suite, controls: Controls, hoods: [HoodFlow]) -> Readings? {
+pub fn measure(suite: Suite, settings: Settings, hoods: [HoodFlow]) -> Readings? {
   claim if result is some(shown) { shown.rooms.size == suite.rooms.size }
 
-  air = airflow.solve(ducts(suite, controls, hoods), openings(suite, controls))
+  air = airflow.solve(ducts(suite, settings, hoods), openings(suite, settings))
   var measured = Readings { rooms: [], doorways: [] }
   for room in air.rooms { measured.rooms.push(try measure_room(room)) }
   for flow in air.flows { measured.doorways.push(try measure_doorway(flow)) }
   measured
 }
 
-fn ducts(suite: Suite, controls: Controls, hoods: [HoodFlow]) -> List<Ducts> {
+fn ducts(suite: Suite, settings: Settings, hoods: [HoodFlow]) -> List<Ducts> {
   var rooms = List.filled_by(suite.rooms.size, i => Ducts {
-    setpoint: F64(controls.setpoints[i]) / 10,
+    setpoint: F64(settings.setpoints[i]) / 10,
     min_supply: F64(suite.rooms[i].min_supply),
     max_supply: F64(suite.rooms[i].max_supply),
     exhaust: F64(suite.rooms[i].general_exhaust),
@@ -36,10 +36,10 @@ fn ducts(suite: Suite, controls: Controls, hoods: [HoodFlow]) -> List<Ducts> {
   rooms
 }
 
-fn openings(suite: Suite, controls: Controls) -> List<Opening> {
+fn openings(suite: Suite, settings: Settings) -> List<Opening> {
   List.filled_by(suite.doorways.size, i => {
     doorway = suite.doorways[i]
-    door_cm2 = if controls.is_door_open[i] { doorway.door_cm2 } else { 0 }
+    door_cm2 = if settings.is_door_open[i] { doorway.door_cm2 } else { 0 }
     Opening {
       from: doorway.clean,
       to: doorway.dirty,

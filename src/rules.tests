@@ -104,9 +104,11 @@ fn expect_causes_right(before: Simulation, after: Simulation) {
 }
 
 // A few writes run past the end of their block.
-fn draw_write(edit rng: random.Rng, suite: Suite) -> (u16, List<u16>) {
-  block = rng.below(5)
-  size = [1, suite.rooms.size, suite.hoods.size, suite.hoods.size, suite.doorways.size][block]
+fn draw_write(edit rng: random.Rng, suite: Suite, has_drills: Bool) -> (u16, List<u16>) {
+  (rooms, hoods, doorways) = (suite.rooms.size, suite.hoods.size, suite.doorways.size)
+  sizes = [1, rooms, hoods, hoods, doorways, 2, rooms, rooms, doorways]
+  block = rng.below(if has_drills { sizes.size } else { 5 })
+  size = sizes[block]
   end = if size == 0 or rng.chance(0.05) { size + 1 } else { size }
   offset = rng.below(end)
   start = 1000 * block + offset
@@ -122,7 +124,12 @@ fn draw_value(edit rng: random.Rng, suite: Suite, address: Int) -> Int {
 
   if address < 2000 { return draw_setpoint(edit rng) }
 
-  most = Int(suite.hoods.get(address - 2000)?.max_sash_mm else 1)
+  most = match address {
+    5001 => 100
+    6000..=6999 => 3
+    else => Int(suite.hoods.get(address - 2000)?.max_sash_mm else 1)
+  }
+
   if rng.chance(0.02) { most + 1 } else { draw_number(edit rng, 0, most, most) }
 }
 
@@ -149,7 +156,12 @@ data Run { state: Simulation, outcomes: List<Outcome> }
 
 // Returns none if the server won't start with this suite. The model says how each write has to end,
 // so no refusal is taken on trust.
-fn write_at_random(edit rng: random.Rng, suite: Suite, count: Int) -> Run? {
+fn write_at_random(
+  edit rng: random.Rng,
+  suite: Suite,
+  count: Int,
+  has_drills: Bool = false,
+) -> Run? {
   var model = Model.start(suite) else {
     expect Simulation(suite) fails _
     return none
@@ -159,7 +171,7 @@ fn write_at_random(edit rng: random.Rng, suite: Suite, count: Int) -> Run? {
   expect_same_registers(state, model)
   expect_rules_kept(state)
   for _ in 0..count {
-    (start, values) = draw_write(edit rng, suite)
+    (start, values) = draw_write(edit rng, suite, has_drills)
     before = state
     outcome = outcome_of(edit state, start, values)
     outcomes.push(outcome)
@@ -180,10 +192,11 @@ fn write_at_random(edit rng: random.Rng, suite: Suite, count: Int) -> Run? {
 
 test "the rules hold after any writes to any suite" (seed: u64) {
   var rng = random.new(seed)
-  _ = write_at_random(edit rng, suite_of(example), 30)
+  has_drills = each(false, true)
+  _ = write_at_random(edit rng, suite_of(example), 30, has_drills)
   for _ in 0..10 {
     drawn = draw_suite(edit rng)
-    _ = write_at_random(edit rng, drawn, 30)
+    _ = write_at_random(edit rng, drawn, 30, has_drills)
   }
 }
 

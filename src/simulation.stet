@@ -1,5 +1,5 @@
 // The state of the simulated suite. Every change goes through `Simulation.apply`.
-import ./controls { Controls }
+import ./controls { Controls, Settings }
 import ./exhaust { HoodFlow }
 import ./readings { DoorwayReading, Readings, RoomReading }
 import ./suite { Doorway, Suite }
@@ -24,14 +24,14 @@ pub type Simulation {
   claim @controls.fits(@suite)
   claim @rooms.size == @suite.rooms.size
   claim @reversal_causes.size == @doorways.size
-  claim readings.measure(@suite, @controls, @hoods)
+  claim readings.measure(@suite, @controls.settings, @hoods)
     == Readings { rooms: @rooms, doorways: @doorways }
   claim is_contained(@suite.doorways, @doorways)
-  claim is_safe(@suite, @controls)
-  claim exhaust.follows_controls(@hoods, @suite.hoods, @controls.hoods)
+  claim is_safe(@suite, @controls.settings)
+  claim exhaust.follows_controls(@hoods, @suite.hoods, @controls.settings.hoods)
   claim exhaust.serves_in_use_first(@hoods)
   claim exhaust.serves_in_order(@hoods)
-  claim exhaust.uses_capacity_well(@hoods, @controls.exhaust_capacity)
+  claim exhaust.uses_capacity_well(@hoods, @controls.settings.exhaust_capacity)
   claim (@latest_event?.number else 0) >= 0
   // No doorway blames an event that hasn't happened, and a protected one blames none.
   claim every i, cause in @reversal_causes {
@@ -47,15 +47,15 @@ spec fn is_contained(doorways: [Doorway], shown: [DoorwayReading]) -> Bool {
   }
 }
 
-// The steady state under these controls fits the registers, and keeps every protected flow going.
-pub spec fn is_safe(suite: Suite, controls: Controls) -> Bool {
-  predict(suite, controls) is some(steady) and is_contained(suite.doorways, steady.doorways)
+// The steady state under these settings fits the registers, and keeps every protected flow going.
+pub spec fn is_safe(suite: Suite, settings: Settings) -> Bool {
+  predict(suite, settings) is some(steady) and is_contained(suite.doorways, steady.doorways)
 }
 
 // Only the claims call this. It runs the solver, so they take its answers as right.
-fn predict(suite: Suite, controls: Controls) -> Readings? {
-  hoods = exhaust.share(controls.exhaust_capacity, suite.hoods, controls.hoods)
-  readings.measure(suite, controls, hoods)
+fn predict(suite: Suite, settings: Settings) -> Readings? {
+  hoods = exhaust.share(settings.exhaust_capacity, suite.hoods, settings.hoods)
+  readings.measure(suite, settings, hoods)
 }
 
 pub type Refusal =
@@ -75,7 +75,7 @@ pub Refusal is Shown {
 }
 
 pub fn Simulation.new(take suite: Suite) -> Simulation {
-  claim succeeds == is_safe(suite, Controls.initial(suite))
+  claim succeeds == is_safe(suite, Controls.initial(suite).settings)
   claim if succeeds {
     result.suite == suite and result.controls == Controls.initial(suite)
   }
@@ -88,7 +88,7 @@ pub fn Simulation.new(take suite: Suite) -> Simulation {
 
 pub fn Simulation.apply(edit self, take controls: Controls, change: Change) {
   proved require controls.fits(@suite)
-  claim succeeds == is_safe(old @suite, controls)
+  claim succeeds == is_safe(old @suite, controls.settings)
   claim if succeeds { @controls == controls and @suite == old @suite }
   claim if fails { identical(self, old self) }
   claim if succeeds {
@@ -124,11 +124,12 @@ fn Simulation.is_reversed(self, doorway: Size) -> Bool { @doorways[doorway].dire
 // Works out the steady state that these controls lead to, unless it has to be refused.
 fn settle(take suite: Frozen<Suite>, take controls: Controls) -> Simulation {
   proved require controls.fits(suite)
-  claim succeeds == is_safe(suite, controls)
+  claim succeeds == is_safe(suite, controls.settings)
 
-  hoods = exhaust.share(controls.exhaust_capacity, suite.hoods, controls.hoods)
+  settings = controls.settings
+  hoods = exhaust.share(settings.exhaust_capacity, suite.hoods, settings.hoods)
   Readings { rooms, doorways } =
-    readings.measure(suite, controls, hoods) else fail Refusal.off_scale
+    readings.measure(suite, settings, hoods) else fail Refusal.off_scale
   check_protection(suite.doorways, doorways)
   reversal_causes = List<Event?>.filled(doorways.size, none)
   Simulation { suite, controls, hoods, rooms, doorways, reversal_causes }
