@@ -1,5 +1,5 @@
 // A failure drill. Each list is in the order of the suite's own.
-import ./suite { Suite }
+import ./suite { LitersPerSecond, Suite }
 
 pub type Percent = Int where 0 <= it <= 100
 
@@ -29,4 +29,43 @@ pub fn Drill.initial(suite: Suite) -> Drill {
     is_exhaust_stopped: List.filled(suite.rooms.size, false),
     is_door_forced: List.filled(suite.doorways.size, false),
   }
+}
+
+// What the failures that are acting do to the suite.
+pub data Failures {
+  capacity_lost: Percent,
+  fixed_supplies: List<LitersPerSecond?>,  // This is none where the valve works.
+  is_exhaust_stopped: List<Bool>,
+  is_door_forced: List<Bool>,
+}
+
+pub fn no_failures(suite: Suite) -> Failures {
+  Failures {
+    capacity_lost: 0,
+    fixed_supplies: List<LitersPerSecond?>.filled(suite.rooms.size, none),
+    is_exhaust_stopped: List.filled(suite.rooms.size, false),
+    is_door_forced: List.filled(suite.doorways.size, false),
+  }
+}
+
+// `supplies` are those shown before this write. A valve that was stuck already shows the supply
+// that it stuck at, so it keeps that.
+pub fn Drill.failures(self, suite: Suite, supplies: [LitersPerSecond]) -> Failures {
+  if not @is_on { return no_failures(suite) }
+
+  Failures {
+    capacity_lost: @capacity_lost,
+    fixed_supplies: List<LitersPerSecond?>.filled_by(@valves.size, i => match @valves[i] {
+      :working => none
+      :stuck => supplies[i]
+      :shut => 0
+      :wide_open => suite.rooms[i].max_supply
+    }),
+    is_exhaust_stopped: @is_exhaust_stopped,
+    is_door_forced: @is_door_forced,
+  }
+}
+
+pub fn Failures.remaining(self, capacity: LitersPerSecond) -> LitersPerSecond {
+  LitersPerSecond(Int(capacity) * (100 - @capacity_lost) / 100)
 }

@@ -146,10 +146,10 @@ pub fn write(edit state: Simulation, start: u16, values: [u16]) {
     is_written(old state.controls, state.controls, start, values)
   }
 
-  // A valid write is accepted if it's safe. Only a valid one is called unsafe.
+  // A valid write is accepted if the simulation allows it. Only a valid one is refused.
   claim if are_valid(state.suite, start, values) {
     propose(old state, start, values) returns wanted
-      and if simulation.is_safe(state.suite, wanted.settings) { succeeds } else { fails Refusal(_) }
+      and if (old state).allows(wanted) { succeeds } else { fails Refusal(_) }
   } else if all_exist(old state.controls, start, values) {
     fails Exception(:illegal_value)
   } else {

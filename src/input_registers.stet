@@ -1,5 +1,6 @@
 // The input registers, which show what the simulation has worked out.
 import ./airflow { Valve }
+import ./controls { Controls }
 import ./modbus { Exception }
 import ./readings { Direction }
 import ./simulation { Event, Simulation }
@@ -9,6 +10,7 @@ const event_size = 6
 
 table Block         | start: Int {
   counts            | 0
+  capacity          | 4
   latest_event      | 10
   room_pressure     | 1_000
   room_supply       | 2_000
@@ -24,6 +26,7 @@ table Block         | start: Int {
 fn Block.size(self, suite: Suite) -> Size {
   match self {
     :counts => counts(suite).size
+    :capacity => 1
     :latest_event => event_size
     :room_pressure | :room_supply | :room_valve => suite.rooms.size
     :hood_needed | :hood_drawn | :hood_alarm => suite.hoods.size
@@ -44,11 +47,16 @@ fn locate(suite: Suite, address: Size) -> (Block, Int) fails Exception {
 
 // README.md's table of input registers. It shares nothing with the code, so that it can judge it.
 spec fn register(state: Simulation, address: Int) -> Int? {
+  Controls { settings, drill } = state.controls
   index = address % 1_000
   match address {
     0 => state.suite.rooms.size
     1 => state.suite.hoods.size
     2 => state.suite.doorways.size
+    4 => {
+      percent_left = if drill.is_on { 100 - drill.capacity_lost } else { 100 }
+      (percent_left * settings.exhaust_capacity).floor_div(100)
+    }
     10..=15 => event_word(state.latest_event, address - 10)
     1_000..=1_999 => Int((try state.rooms.get(index)).pressure).floor_mod(65_536)
     2_000..=2_999 => Int((try state.rooms.get(index)).supply)
@@ -56,6 +64,7 @@ spec fn register(state: Simulation, address: Int) -> Int? {
       :holding => 0
       :fully_open => 1
       :at_minimum => 2
+      none => 3
     }
     4_000..=4_999 => Int((try state.hoods.get(index)).needed)
     5_000..=5_999 => Int((try state.hoods.get(index)).drawn)
@@ -126,6 +135,7 @@ pub fn value_at(state: Simulation, address: Size) -> u16 fails Exception {
   (block, index) = locate(state.suite, address)
   match block {
     :counts => u16(counts(state.suite)[index])
+    :capacity => state.available_capacity()
     :latest_event => event_registers(state.latest_event)[index]
     :room_pressure => u16.wrap(state.rooms[index].pressure)
     :room_supply => state.rooms[index].supply
@@ -150,10 +160,11 @@ fn event_registers(event: Event?) -> [u16; event_size] {
   [high, low, change.address, change.previous, change.value, change.register_count]
 }
 
-table valve_code(valve: Valve) -> u16 {
+table valve_code(valve: Valve?) -> u16 {
   :holding    => 0
   :fully_open => 1
   :at_minimum => 2
+  none        => 3
 }
 
 table direction_code(direction: Direction) -> u16 {

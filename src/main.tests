@@ -127,6 +127,7 @@ fn every_register() -> List<Int> {
 fn every_reading() -> List<Int> {
   [
     input(0, 3),
+    input(4),
     input(1000, 4),
     input(2000, 4),
     input(3000, 4),
@@ -417,5 +418,82 @@ test "preparing a failure is an event, and changes no reading" with scenarios {
     expect write(6000, [0, 1, 2, 3]) is none and input(10, 6) == [0, 4, 6001, 0, 1, 3]
     expect drill_registers() == [0, 100, 0, 1, 2, 3, 0, 1, 0, 0, 0, 0, 0, 0, 1]
     expect every_reading() == before
+  })
+}
+
+test "the hoods share what is left of the fan, rounded down" with scenarios {
+  with_server(() => {
+    expect write(3001, [1, 1]) is none and write(2001, [500, 500]) is none
+    expect write(5000, [1, 50]) is none and input(4) == [600] and holding(0) == [1200]
+    expect input(5000, 3) == [0, 450, 150] and input(6000, 3) == [1, 0, 1]
+    expect write(0, [1199]) is none and input(4) == [599] and input(5000, 3) == [0, 450, 149]
+  })
+}
+
+test "a setting that is safe only because of a failure is refused" with scenarios {
+  with_server(() => {
+    expect write(5000, [1, 100]) is none and input(7000, 5) == [1, 1, 1, 2, 1]
+    expect hatch_cause() == [0, 1, 5000, 0, 1, 2]
+    expect_refused(
+      2000,
+      [600],
+      `only with the drill off, air would flow backward at the protected doorway 4, "store door"`,
+    )
+  })
+}
+
+test "a setting that is unsafe either way isn't blamed on the drill being off" with scenarios {
+  with_server(() => {
+    expect write(5000, [1, 10]) is none
+    expect_refused(2000, [600], "at 2000: air would flow backward at the protected doorway 4")
+  })
+}
+
+test "a stuck valve keeps its supply until it's freed" with scenarios {
+  with_server(() => {
+    expect write(2001, [500, 500]) is none and write(5000, [1]) is none and write(6002, [1]) is none
+    expect input(2002) == [878] and input(3002) == [3] and input(1002) == [-199]
+    expect_refused(2001, [0], "at 2001: air would flow backward")
+    expect write(2001, [480]) is none and input(2002) == [878] and input(1002) == [-139]
+    expect write(6002, [1]) is none and input(10, 2) == [0, 4]
+    expect write(6002, [0]) is none
+    expect input(2002) == [860] and input(3002) == [0] and input(1002) == [-200]
+  })
+}
+
+test "a valve sticks where it was before the drill started, and anew in each drill" with scenarios {
+  with_server(() => {
+    expect write(6001, [1]) is none and write(2000, [300]) is none and input(2001) == [270]
+    expect write(5000, [1, 100]) is none and input(2001) == [270]
+    expect write(2000, [0]) is none and input(2001) == [270]
+    expect write(5000, [0]) is none and input(2001) == [105] and input(3001) == [0]
+    expect write(5000, [1]) is none and input(2001) == [105] and input(3001) == [3]
+  })
+}
+
+test "a valve can stick shut, below its minimum, or wide open" with scenarios {
+  with_server(() => {
+    expect write(5000, [1]) is none and write(6001, [2]) is none and input(2001) == [0]
+    expect write(6001, [1]) is none and input(2001) == [0]
+    expect write(6001, [3]) is none and write(6001, [1]) is none and input(2001) == [300]
+  })
+}
+
+test "a failure has to be valid, and to keep the readings on scale" with scenarios {
+  with_server(() => {
+    expect write(2001, [600, 600]) is none and write(5000, [1]) is none
+    expect_refused(6002, [2], "too large for its register")
+    expect write(5001, [101]) == 3 and write(6000, [4]) == 3 and write(5001, [101, 0]) == 2
+    expect input(10, 2) == [0, 2]
+
+    // That failure can still be prepared, but then the drill can't start.
+    expect write(5000, [0]) is none and write(6002, [2]) is none
+    expect_refused(5000, [1], "too large for its register")
+
+    // With the fan lost too it's on scale. The fan then can't come back alone, but the drill can
+    // end.
+    expect write(5000, [1, 100]) is none
+    expect_refused(5001, [0], "too large for its register")
+    expect write(5000, [0, 0]) is none
   })
 }

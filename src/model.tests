@@ -3,10 +3,22 @@
 import ./airflow { Ducts, Opening }
 import ./suite { Suite }
 
-pub type Outcome = accepted | bad_address | bad_value | off_scale | unsafe_flow
+pub type Outcome =
+  | accepted
+  | bad_address
+  | bad_value
+  | off_scale
+  | unsafe_flow
+  | only_with_drill_off
 
 // Each Map goes from an address to its register's value.
-pub data Model { suite: Suite, holding: Map<Int, Int>, input: Map<Int, Int>, event_count: Int = 0 }
+pub data Model {
+  suite: Suite,
+  holding: Map<Int, Int>,
+  input: Map<Int, Int>,
+  stuck_supplies: Map<Int, Int> = Map(),
+  event_count: Int = 0,
+}
 
 // Returns none if the server should refuse to start with this suite.
 pub fn Model.start(suite: Suite) -> Model? {
@@ -40,8 +52,24 @@ pub fn Model.write(edit self, start: Int, values: [u16]) -> Outcome {
   }
 
   first = changed.first() else return :accepted
+  for i in 0..@suite.rooms.size {
+    if next.failure(6000 + i) == 1 and @failure(6000 + i) != 1 {
+      next.stuck_supplies[2000 + i] = @reading(2000 + i)
+    }
+  }
+
   outcome = next.settle()
   if outcome != :accepted { return outcome }
+
+  if first < 5000 {
+    for i, doorway in @suite.doorways {
+      if doorway.is_protected and next.badness(i) > @badness(i) { return :unsafe_flow }
+    }
+
+    var undrilled = copy next
+    undrilled.holding[5000] = 0
+    if undrilled.settle() != :accepted { return :only_with_drill_off }
+  }
 
   next.event_count += 1
   event = [0, next.event_count, first, @setting(first), next.setting(first), changed.size]
@@ -64,6 +92,10 @@ fn Model.setting(self, address: Int) -> Int { @holding.get(address) else panic("
 
 fn Model.reading(self, address: Int) -> Int { @input.get(address) else panic("no such reading") }
 
+fn Model.failure(self, address: Int) -> Int { @setting(5000) * @setting(address) }
+
+fn Model.badness(self, doorway: Int) -> Int { [1, 0, 2][@reading(7000 + doorway)] }
+
 fn Model.greatest_value(self, address: Int) -> Int {
   match address / 1000 {
     0 | 1 => 65_535
@@ -82,6 +114,7 @@ fn Model.settle(edit self) -> Outcome {
     put(edit @input, 1000 + i, [pressure])
     @input[2000 + i] = room.supply.round().to_int() else panic("a supply is a number")
     @input[3000 + i] = match room.valve {
+      _ if @failure(6000 + i) != 0 => 3
       :holding => 0
       :fully_open => 1
       :at_minimum => 2
@@ -94,14 +127,15 @@ fn Model.settle(edit self) -> Outcome {
   }
 
   for i, doorway in @suite.doorways {
-    if doorway.is_protected and air.flows[i] < 0.01 { return :unsafe_flow }
+    if @setting(5000) == 0 and doorway.is_protected and air.flows[i] < 0.01 { return :unsafe_flow }
   }
 
   :accepted
 }
 
 fn Model.share_exhaust(edit self) {
-  var spare = @setting(0)
+  var spare = @setting(0) - (@setting(0) * @failure(5001)).ceil_div(100)
+  @input[4] = spare
   for in_use in [1, 0] {
     for i, hood in copy @suite.hoods {
       if @setting(3000 + i) != in_use { continue }
@@ -119,15 +153,22 @@ fn Model.share_exhaust(edit self) {
 fn Model.ducts(self) -> List<Ducts> {
   List.filled_by(@suite.rooms.size, index => {
     room = @suite.rooms[index]
-    var exhaust = Int(room.general_exhaust)
+    var exhaust = (1 - @failure(7000 + index)) * room.general_exhaust
     for i, hood in @suite.hoods {
       if hood.room == index { exhaust += @reading(5000 + i) }
     }
 
+    supplies: List<Int> = match @failure(6000 + index) {
+      0 => [room.min_supply, room.max_supply]
+      1 => [@stuck_supplies.get(2000 + index) else panic("it never stuck")]
+      2 => [0]
+      else => [room.max_supply]
+    }
+
     Ducts {
       setpoint: F64(i16.wrap(@setting(1000 + index))) / 10,
-      min_supply: F64(room.min_supply),
-      max_supply: F64(room.max_supply),
+      min_supply: F64(supplies[0]),
+      max_supply: F64(supplies[supplies.size - 1]),
       exhaust: F64(exhaust),
     }
   })
@@ -136,7 +177,7 @@ fn Model.ducts(self) -> List<Ducts> {
 fn Model.openings(self) -> List<Opening> {
   List.filled_by(@suite.doorways.size, i => {
     doorway = @suite.doorways[i]
-    area_cm2 = F64(@setting(4000 + i) * doorway.door_cm2 + doorway.gap_cm2)
+    area_cm2 = F64(max(@setting(4000 + i), @failure(8000 + i)) * doorway.door_cm2 + doorway.gap_cm2)
     Opening { from: doorway.clean, to: doorway.dirty, area_cm2 }
   })
 }

@@ -1,6 +1,7 @@
 // What the instruments in the rooms and doorways would show, in the registers' units.
 import ./airflow { Ducts, Opening, RoomAir, Valve }
 import ./controls { Settings }
+import ./drill { Failures }
 import ./exhaust { HoodFlow }
 import ./suite { Decipascals, LitersPerSecond, Suite }
 
@@ -9,37 +10,51 @@ const still_limit = 0.01
 
 pub type Direction = still | clean_to_dirty | reversed
 
-pub data RoomReading { pressure: Decipascals, supply: LitersPerSecond, valve: Valve }
+pub data RoomReading {
+  pressure: Decipascals,
+  supply: LitersPerSecond,
+  valve: Valve?,  // This is none while a failure keeps the controller from moving it.
+}
+
 pub data DoorwayReading { direction: Direction, flow: LitersPerSecond }
 pub data Readings { rooms: List<RoomReading>, doorways: List<DoorwayReading> }
 
 // Returns the steady readings, or none if one of them would be too large for its register.
-pub fn measure(suite: Suite, settings: Settings, hoods: [HoodFlow]) -> Readings? {
+pub fn measure(
+  suite: Suite,
+  settings: Settings,
+  failures: Failures,
+  hoods: [HoodFlow],
+) -> Readings? {
   claim if result is some(shown) { shown.rooms.size == suite.rooms.size }
 
-  air = airflow.solve(ducts(suite, settings, hoods), openings(suite, settings))
+  air = airflow.solve(ducts(suite, settings, failures, hoods), openings(suite, settings, failures))
   var measured = Readings { rooms: [], doorways: [] }
-  for room in air.rooms { measured.rooms.push(try measure_room(room)) }
+  for i, room in air.rooms {
+    measured.rooms.push(try measure_room(room, failures.fixed_supplies[i]))
+  }
+
   for flow in air.flows { measured.doorways.push(try measure_doorway(flow)) }
   measured
 }
 
-fn ducts(suite: Suite, settings: Settings, hoods: [HoodFlow]) -> List<Ducts> {
+fn ducts(suite: Suite, settings: Settings, failures: Failures, hoods: [HoodFlow]) -> List<Ducts> {
   var rooms = List.filled_by(suite.rooms.size, i => Ducts {
     setpoint: F64(settings.setpoints[i]) / 10,
-    min_supply: F64(suite.rooms[i].min_supply),
-    max_supply: F64(suite.rooms[i].max_supply),
-    exhaust: F64(suite.rooms[i].general_exhaust),
+    min_supply: F64(failures.fixed_supplies[i] else suite.rooms[i].min_supply),
+    max_supply: F64(failures.fixed_supplies[i] else suite.rooms[i].max_supply),
+    exhaust: if failures.is_exhaust_stopped[i] { 0 } else { F64(suite.rooms[i].general_exhaust) },
   })
 
   for i, hood in suite.hoods { rooms[hood.room].exhaust += F64(hoods[i].drawn) }
   rooms
 }
 
-fn openings(suite: Suite, settings: Settings) -> List<Opening> {
+fn openings(suite: Suite, settings: Settings, failures: Failures) -> List<Opening> {
   List.filled_by(suite.doorways.size, i => {
     doorway = suite.doorways[i]
-    door_cm2 = if settings.is_door_open[i] { doorway.door_cm2 } else { 0 }
+    is_open = settings.is_door_open[i] or failures.is_door_forced[i]
+    door_cm2 = if is_open { doorway.door_cm2 } else { 0 }
     Opening {
       from: doorway.clean,
       to: doorway.dirty,
@@ -48,11 +63,11 @@ fn openings(suite: Suite, settings: Settings) -> List<Opening> {
   })
 }
 
-fn measure_room(air: RoomAir) -> RoomReading? {
+fn measure_room(air: RoomAir, fixed_supply: LitersPerSecond?) -> RoomReading? {
   RoomReading {
     pressure: try Decipascals.of(try nearest(air.pressure * 10)),
-    supply: LitersPerSecond(try nearest(air.supply)),
-    valve: air.valve,
+    supply: fixed_supply else LitersPerSecond(try nearest(air.supply)),
+    valve: if fixed_supply is none { air.valve } else { none },
   }
 }
 

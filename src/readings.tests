@@ -6,7 +6,7 @@ test "a doorway shows the size of its flow, and its direction unless it's all bu
 }
 
 fn shown_pressure(pressure: F64) -> Decipascals? {
-  measure_room(RoomAir { pressure, supply: 0, valve: :holding })?.pressure
+  measure_room(RoomAir { pressure, supply: 0, valve: :holding }, none)?.pressure
 }
 
 test "a reading that doesn't fit its register is never shown" {

@@ -14,6 +14,11 @@ fn input(state: Simulation, address: Size) -> Int { input_registers.value_at(sta
 
 fn holding(state: Simulation, address: Size) -> Int { holding_registers.value_at(state, address) }
 
+// Returns what a failure's register holds while it acts, and otherwise 0.
+fn failure(state: Simulation, address: Size) -> Int {
+  holding(state, 5000) * holding(state, address)
+}
+
 fn pressure_in(state: Simulation, space: Space) -> Int {
   if space is :room(room) { i16.wrap(input(state, 1000 + room)) } else { 0 }
 }
@@ -40,14 +45,16 @@ fn expect_exhaust_shared(state: Simulation) {
     }
   }
 
-  expect total_drawn == min(total_needed, holding(state, 0))
+  expect input(state, 4) == holding(state, 0) * (100 - failure(state, 5001)) / 100
+  expect total_drawn == min(total_needed, input(state, 4))
   expect not is_user_starved or idle_drawn == 0
 }
 
 fn expect_room_balanced(state: Simulation, index: Size) {
   room = state.suite.rooms[index]
   supply = input(state, 2000 + index)
-  var surplus = supply - room.general_exhaust, rounded_flows = 1
+  var surplus = supply, rounded_flows = 1
+  if failure(state, 7000 + index) == 0 { surplus -= room.general_exhaust }
   for i, hood in state.suite.hoods {
     if hood.room == index { surplus -= input(state, 5000 + i) }
   }
@@ -62,10 +69,16 @@ fn expect_room_balanced(state: Simulation, index: Size) {
   expect 2 * surplus.abs() <= rounded_flows
 
   error = pressure_in(state, :room(index)) - i16.wrap(holding(state, 1000 + index))
+  valve_failure = failure(state, 6000 + index)
+  expect (input(state, 3000 + index) == 3) == (valve_failure != 0)
   match input(state, 3000 + index) {
     0 => expect error == 0 and room.min_supply <= supply <= room.max_supply
     1 => expect error <= 0 and supply == room.max_supply
-    else => expect error >= 0 and supply == room.min_supply
+    2 => expect error >= 0 and supply == room.min_supply
+    else => {
+      if valve_failure == 2 { expect supply == 0 }
+      if valve_failure == 3 { expect supply == room.max_supply }
+    }
   }
 }
 
@@ -79,12 +92,13 @@ fn expect_flow_follows_pressure(state: Simulation, index: Size) {
   doorway = state.suite.doorways[index]
   drop = pressure_in(state, doorway.clean) - pressure_in(state, doorway.dirty)
   direction = input(state, 7000 + index)
-  if doorway.is_protected { expect direction == 1 and drop >= 0 }
+  if doorway.is_protected and holding(state, 5000) == 0 { expect direction == 1 and drop >= 0 }
   if drop.abs() > 1 {
     expect direction == if drop > 0 { 1 } else { 2 }
   }
 
-  area_cm2 = Int(doorway.gap_cm2) + holding(state, 4000 + index) * doorway.door_cm2
+  open = max(holding(state, 4000 + index), failure(state, 8000 + index))
+  area_cm2 = Int(doorway.gap_cm2) + open * doorway.door_cm2
   flow = F64(input(state, 8000 + index) * if direction == 2 { -1 } else { 1 })
   expect flow_through(area_cm2, drop - 1) - 0.5 <= flow <= flow_through(area_cm2, drop + 1) + 0.5
 }
@@ -145,6 +159,7 @@ fn outcome_of(edit state: Simulation, start: u16, values: [u16]) -> Outcome {
       Exception(:illegal_value) => :bad_value
       Exception(other) => panic("a write failed with {other}")
       Refusal(:off_scale) => :off_scale
+      Refusal(:only_with_drill_off(_)) => :only_with_drill_off
       Refusal(_) => :unsafe_flow
     }
   }
@@ -209,10 +224,11 @@ test "the rules hold through a long run that has refusals and reversals" {
 }
 
 test "the rules hold in random suites that meet every outcome, reversals and shortages" {
+  set_time_limit(120s)
   var rng = random.new(1), runs = List<Run>()
-  for _ in 0..1_000 {
+  for i in 0..2_000 {
     drawn = draw_suite(edit rng)
-    if write_at_random(edit rng, drawn, 40) is some(run) { runs.push(run) }
+    if write_at_random(edit rng, drawn, 40, has_drills: i >= 1_000) is some(run) { runs.push(run) }
   }
 
   for outcome in Outcome.all { expect runs.count(run => run.outcomes.has(outcome)) >= 10 }

@@ -1,8 +1,9 @@
 // The state of the simulated suite. Every change goes through `Simulation.apply`.
 import ./controls { Controls, Settings }
+import ./drill { Drill, Failures, no_failures }
 import ./exhaust { HoodFlow }
-import ./readings { DoorwayReading, Readings, RoomReading }
-import ./suite { Doorway, Suite }
+import ./readings { Direction, DoorwayReading, Readings, RoomReading }
+import ./suite { Doorway, LitersPerSecond, Suite }
 
 // What a write changed: its first register that got a new value, and how many did in all.
 pub data Change { address: u16, previous: u16, value: u16, register_count: u16 }
@@ -13,6 +14,7 @@ pub data Event { number: Int, change: Change }
 pub type Simulation {
   pub readonly suite: Frozen<Suite>,
   pub readonly controls: Controls,
+  pub readonly failures: Failures,
   pub readonly hoods: List<HoodFlow>,
   pub readonly rooms: List<RoomReading>,
   pub readonly doorways: List<DoorwayReading>,
@@ -22,23 +24,31 @@ pub type Simulation {
   pub readonly reversal_causes: List<Event?>,
 }
   claim @controls.fits(@suite)
-  claim @rooms.size == @suite.rooms.size
+  claim @rooms.size == @suite.rooms.size and @doorways.size == @suite.doorways.size
   claim @reversal_causes.size == @doorways.size
-  claim readings.measure(@suite, @controls.settings, @hoods)
+  claim readings.measure(@suite, @controls.settings, @failures, @hoods)
     == Readings { rooms: @rooms, doorways: @doorways }
-  claim is_contained(@suite.doorways, @doorways)
+  claim if not @controls.drill.is_on {
+    @failures == no_failures(@suite) and is_contained(@suite.doorways, @doorways)
+  }
   claim is_safe(@suite, @controls.settings)
   claim exhaust.follows_controls(@hoods, @suite.hoods, @controls.settings.hoods)
   claim exhaust.serves_in_use_first(@hoods)
   claim exhaust.serves_in_order(@hoods)
-  claim exhaust.uses_capacity_well(@hoods, @controls.settings.exhaust_capacity)
+  claim exhaust.uses_capacity_well(@hoods, @failures.remaining(@controls.settings.exhaust_capacity))
   claim (@latest_event?.number else 0) >= 0
-  // No doorway blames an event that hasn't happened, and a protected one blames none.
-  claim every i, cause in @reversal_causes {
-    if cause is some(event) {
-      1 <= event.number <= (@latest_event?.number else 0) and not @suite.doorways[i].is_protected
-    }
+  // No doorway blames an event that hasn't happened.
+  claim every cause in @reversal_causes {
+    if cause is some(event) { 1 <= event.number <= (@latest_event?.number else 0) }
   }
+
+// A steady state that has been worked out, and may yet be refused.
+data Steady {
+  failures: Failures,
+  hoods: List<HoodFlow>,
+  rooms: List<RoomReading>,
+  doorways: List<DoorwayReading>,
+}
 
 // Air flows from the clean side to the dirty side of every protected doorway.
 spec fn is_contained(doorways: [Doorway], shown: [DoorwayReading]) -> Bool {
@@ -47,21 +57,51 @@ spec fn is_contained(doorways: [Doorway], shown: [DoorwayReading]) -> Bool {
   }
 }
 
-// The steady state under these settings fits the registers, and keeps every protected flow going.
+// Clean to dirty is best, then still, then reversed.
+spec fn is_no_worse(
+  doorways: [Doorway],
+  before: [DoorwayReading],
+  after: [DoorwayReading],
+) -> Bool {
+  before.size == doorways.size and after.size == doorways.size and every i, doorway in doorways {
+    if doorway.is_protected {
+      match before[i].direction {
+        :clean_to_dirty => after[i].direction == :clean_to_dirty
+        :still => after[i].direction != :reversed
+        :reversed => true
+      }
+    }
+  }
+}
+
+// With no failure acting, the steady state under these settings fits the registers, and keeps every
+// protected flow going.
 pub spec fn is_safe(suite: Suite, settings: Settings) -> Bool {
-  predict(suite, settings) is some(steady) and is_contained(suite.doorways, steady.doorways)
+  predict(suite, settings, no_failures(suite)) is some(steady)
+    and is_contained(suite.doorways, steady.doorways)
+}
+
+// README.md's rule for which valid writes are accepted.
+pub spec fn Simulation.allows(self, wanted: Controls) -> Bool {
+  if not wanted.drill.is_on { return is_safe(@suite, wanted.settings) }
+
+  steady = predict(@suite, wanted.settings, @failures_under(wanted.drill)) else return false
+  wanted.settings == @controls.settings
+    or (is_no_worse(@suite.doorways, @doorways, steady.doorways)
+      and is_safe(@suite, wanted.settings))
 }
 
 // Only the claims call this. It runs the solver, so they take its answers as right.
-fn predict(suite: Suite, settings: Settings) -> Readings? {
-  hoods = exhaust.share(settings.exhaust_capacity, suite.hoods, settings.hoods)
-  readings.measure(suite, settings, hoods)
+fn predict(suite: Suite, settings: Settings, failures: Failures) -> Readings? {
+  hoods = exhaust.share(failures.remaining(settings.exhaust_capacity), suite.hoods, settings.hoods)
+  readings.measure(suite, settings, failures, hoods)
 }
 
 pub type Refusal =
   | reverses(doorway: Size, name: Text)
   | stops(doorway: Size, name: Text)
   | off_scale
+  | only_with_drill_off(Refusal)
 
 pub Refusal is Shown {
   fn text(self) -> LogLine {
@@ -70,6 +110,7 @@ pub Refusal is Shown {
         "air would flow backward at the protected doorway {doorway}, {name}"
       :stops(doorway, name) => "air would stand still at the protected doorway {doorway}, {name}"
       :off_scale => "a pressure or a flow would be too large for its register"
+      :only_with_drill_off(reason) => "only with the drill off, {reason}"
     }
   }
 }
@@ -83,12 +124,22 @@ pub fn Simulation.new(take suite: Suite) -> Simulation {
   claim if succeeds { result.latest_event is none }
 
   controls = Controls.initial(suite)
-  settle(Frozen.of(suite), controls)
+  Steady { failures, hoods, rooms, doorways } = settle_without_drill(suite, controls.settings)
+  reversal_causes = List<Event?>.filled(doorways.size, none)
+  Simulation {
+    suite: Frozen.of(suite),
+    controls,
+    failures,
+    hoods,
+    rooms,
+    doorways,
+    reversal_causes,
+  }
 }
 
 pub fn Simulation.apply(edit self, take controls: Controls, change: Change) {
   proved require controls.fits(@suite)
-  claim succeeds == is_safe(old @suite, controls.settings)
+  claim succeeds == (old self).allows(controls)
   claim if succeeds { @controls == controls and @suite == old @suite }
   claim if fails { identical(self, old self) }
   claim if succeeds {
@@ -108,43 +159,86 @@ pub fn Simulation.apply(edit self, take controls: Controls, change: Change) {
     }
   }
 
-  next = settle(@suite, controls)
+  Steady { failures, hoods, rooms, doorways } = if controls.drill.is_on {
+    @settle_in_drill(controls)
+  } else {
+    settle_without_drill(@suite, controls.settings)
+  }
+
   latest_event = Event { number: @event_count() + 1, change }
   reversal_causes = List<Event?>.filled_by(@doorways.size, i => {
-    if next.is_reversed(i) and not @is_reversed(i) { latest_event } else { @reversal_causes[i] }
+    if is_reversed(doorways[i]) and not is_reversed(@doorways[i]) {
+      latest_event
+    } else {
+      @reversal_causes[i]
+    }
   })
 
-  self = Simulation { ..next, latest_event, reversal_causes }
+  self = Simulation {
+    suite: @suite,
+    controls,
+    failures,
+    hoods,
+    rooms,
+    doorways,
+    latest_event,
+    reversal_causes,
+  }
 }
 
 pub fn Simulation.event_count(self) -> Int { @latest_event?.number else 0 }
 
-fn Simulation.is_reversed(self, doorway: Size) -> Bool { @doorways[doorway].direction is :reversed }
-
-// Works out the steady state that these controls lead to, unless it has to be refused.
-fn settle(take suite: Frozen<Suite>, take controls: Controls) -> Simulation {
-  proved require controls.fits(suite)
-  claim succeeds == is_safe(suite, controls.settings)
-
-  settings = controls.settings
-  hoods = exhaust.share(settings.exhaust_capacity, suite.hoods, settings.hoods)
-  Readings { rooms, doorways } =
-    readings.measure(suite, settings, hoods) else fail Refusal.off_scale
-  check_protection(suite.doorways, doorways)
-  reversal_causes = List<Event?>.filled(doorways.size, none)
-  Simulation { suite, controls, hoods, rooms, doorways, reversal_causes }
+pub fn Simulation.available_capacity(self) -> LitersPerSecond {
+  @failures.remaining(@controls.settings.exhaust_capacity)
 }
 
-fn check_protection(doorways: [Doorway], shown: [DoorwayReading]) {
-  require shown.size == doorways.size
-  claim succeeds == is_contained(doorways, shown)
+fn Simulation.failures_under(self, next: Drill) -> Failures {
+  next.failures(@suite, @rooms.map(room => room.supply))
+}
+
+fn is_reversed(shown: DoorwayReading) -> Bool { shown.direction is :reversed }
+
+// Works out the steady state that these controls lead to during a drill, unless it has to be
+// refused.
+fn Simulation.settle_in_drill(self, controls: Controls) -> Steady {
+  next = settle(@suite, controls.settings, @failures_under(controls.drill))
+  if controls.settings == @controls.settings { return next }
+
+  // A write that changes a setting is judged as one, even if it changes the drill too.
+  check_protection(@suite.doorways, next.doorways, @doorways.map(shown => shown.direction))
+  _ = settle_without_drill(@suite, controls.settings) catch reason {
+    fail Refusal.only_with_drill_off(reason)
+  }
+
+  next
+}
+
+// Works out the steady state that these settings alone lead to, unless it has to be refused.
+fn settle_without_drill(suite: Suite, settings: Settings) -> Steady {
+  claim succeeds == is_safe(suite, settings)
+
+  steady = settle(suite, settings, no_failures(suite))
+  worst_allowed = List.filled(suite.doorways.size, Direction.clean_to_dirty)
+  check_protection(suite.doorways, steady.doorways, worst_allowed)
+  steady
+}
+
+fn settle(suite: Suite, settings: Settings, take failures: Failures) -> Steady {
+  hoods = exhaust.share(failures.remaining(settings.exhaust_capacity), suite.hoods, settings.hoods)
+  Readings { rooms, doorways } =
+    readings.measure(suite, settings, failures, hoods) else fail Refusal.off_scale
+  Steady { failures, hoods, rooms, doorways }
+}
+
+fn check_protection(doorways: [Doorway], shown: [DoorwayReading], worst_allowed: [Direction]) {
+  require shown.size == doorways.size and worst_allowed.size == doorways.size
 
   for i, doorway in doorways {
     if not doorway.is_protected { continue }
     match shown[i].direction {
       :clean_to_dirty => {}
-      :reversed => fail Refusal.reverses(i, doorway.name)
-      :still => fail Refusal.stops(i, doorway.name)
+      :still => if worst_allowed[i] == :clean_to_dirty { fail Refusal.stops(i, doorway.name) }
+      :reversed => if worst_allowed[i] != :reversed { fail Refusal.reverses(i, doorway.name) }
     }
   }
 }
