@@ -10,6 +10,7 @@ const event_size = 6
 
 table Block         | start: Int {
   counts            | 0
+  alarm_count       | 3
   capacity          | 4
   latest_event      | 10
   room_pressure     | 1_000
@@ -20,18 +21,20 @@ table Block         | start: Int {
   hood_alarm        | 6_000
   doorway_direction | 7_000
   doorway_flow      | 8_000
+  doorway_alarm     | 9_000
   reversal_cause    | 10_000
+  alarm_cause       | 20_000
 }
 
 fn Block.size(self, suite: Suite) -> Size {
   match self {
     :counts => counts(suite).size
-    :capacity => 1
+    :alarm_count | :capacity => 1
     :latest_event => event_size
     :room_pressure | :room_supply | :room_valve => suite.rooms.size
     :hood_needed | :hood_drawn | :hood_alarm => suite.hoods.size
-    :doorway_direction | :doorway_flow => suite.doorways.size
-    :reversal_cause => event_size * suite.doorways.size
+    :doorway_direction | :doorway_flow | :doorway_alarm => suite.doorways.size
+    :reversal_cause | :alarm_cause => event_size * suite.doorways.size
   }
 }
 
@@ -53,6 +56,7 @@ spec fn register(state: Simulation, address: Int) -> Int? {
     0 => state.suite.rooms.size
     1 => state.suite.hoods.size
     2 => state.suite.doorways.size
+    3 => range_list(0, state.doorways.size).count(i => is_breached(state, i))
     4 => {
       percent_left = if drill.is_on { 100 - drill.capacity_lost } else { 100 }
       (percent_left * settings.exhaust_capacity).floor_div(100)
@@ -78,12 +82,23 @@ spec fn register(state: Simulation, address: Int) -> Int? {
       :reversed => 2
     }
     8_000..=8_999 => Int((try state.doorways.get(index)).flow)
+    9_000..=9_999 if index < state.doorways.size => if is_breached(state, index) { 1 } else { 0 }
     10_000..=15_999 => {
       offset = address - 10_000
       event_word(try state.reversal_causes.get(offset / 6), offset % 6)
     }
+    20_000..=25_999 => {
+      offset = address - 20_000
+      event_word(try state.alarm_causes.get(offset / 6), offset % 6)
+    }
     else => none
   }
+}
+
+spec fn is_breached(state: Simulation, doorway: Int) -> Bool {
+  0 <= doorway < state.doorways.size
+    and state.suite.doorways[doorway].is_protected
+    and state.doorways[doorway].direction is :still | :reversed
 }
 
 spec fn event_word(event: Event?, word: Int) -> Int {
@@ -127,14 +142,17 @@ pub fn value_at(state: Simulation, address: Size) -> u16 fails Exception {
     }
   }
 
-  // A protected doorway always shows that its air flows from clean to dirty.
+  // With the drill off, a protected doorway always shows that its air flows from clean to dirty.
   claim every i, doorway in state.suite.doorways {
-    if doorway.is_protected and address == 7_000 + i { succeeds and result == 1 }
+    if doorway.is_protected and address == 7_000 + i and not state.controls.drill.is_on {
+      succeeds and result == 1
+    }
   }
 
   (block, index) = locate(state.suite, address)
   match block {
     :counts => u16(counts(state.suite)[index])
+    :alarm_count => u16(state.alarm_count())
     :capacity => state.available_capacity()
     :latest_event => event_registers(state.latest_event)[index]
     :room_pressure => u16.wrap(state.rooms[index].pressure)
@@ -145,8 +163,10 @@ pub fn value_at(state: Simulation, address: Size) -> u16 fails Exception {
     :hood_alarm => modbus.from_flag(state.hoods[index].is_starved())
     :doorway_direction => direction_code(state.doorways[index].direction)
     :doorway_flow => state.doorways[index].flow
+    :doorway_alarm => modbus.from_flag(state.has_alarm(index))
     :reversal_cause =>
       event_registers(state.reversal_causes[index / event_size])[index % event_size]
+    :alarm_cause => event_registers(state.alarm_causes[index / event_size])[index % event_size]
   }
 }
 

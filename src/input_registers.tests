@@ -14,7 +14,7 @@ test "a doorway that is reversed from the start names no event" {
 
 test "each block ends with the suite's last room, hood or doorway" {
   state = Simulation(suite_of(example))
-  last: Size = each(2, 15, 1003, 2003, 3003, 4002, 5002, 6002, 7004, 8004, 10_029)
+  last: Size = each(4, 15, 1003, 2003, 3003, 4002, 5002, 6002, 7004, 8004, 9004, 10_029, 20_029)
   _ = value_at(state, last)
   expect value_at(state, last + 1) fails :illegal_address
 }

@@ -35,6 +35,7 @@ pub fn Model.start(suite: Suite) -> Model? {
   put(edit model.input, 0, [suite.rooms.size, suite.hoods.size, suite.doorways.size])
   put(edit model.input, 10, List.filled(6, 0))
   put(edit model.input, 10_000, List.filled(6 * suite.doorways.size, 0))
+  put(edit model.input, 20_000, List.filled(6 * suite.doorways.size, 0))
   if model.settle() == :accepted { model } else { none }
 }
 
@@ -78,6 +79,8 @@ pub fn Model.write(edit self, start: Int, values: [u16]) -> Outcome {
     if next.reading(7000 + i) == 2 and @reading(7000 + i) != 2 {
       put(edit next.input, 10_000 + 6 * i, event)
     }
+
+    if next.reading(9000 + i) > @reading(9000 + i) { put(edit next.input, 20_000 + 6 * i, event) }
   }
 
   self = next
@@ -126,11 +129,13 @@ fn Model.settle(edit self) -> Outcome {
     @input[8000 + i] = flow.abs().round().to_int(0, 65_535) else return :off_scale
   }
 
-  for i, doorway in @suite.doorways {
-    if @setting(5000) == 0 and doorway.is_protected and air.flows[i] < 0.01 { return :unsafe_flow }
-  }
+  alarms = List<Int>.filled_by(air.flows.size, i => {
+    if @suite.doorways[i].is_protected and air.flows[i] < 0.01 { 1 } else { 0 }
+  })
 
-  :accepted
+  put(edit @input, 9000, alarms)
+  @input[3] = alarms.sum()
+  if @setting(5000) == 0 and alarms.has(1) { :unsafe_flow } else { :accepted }
 }
 
 fn Model.share_exhaust(edit self) {

@@ -117,6 +117,25 @@ fn expect_causes_right(before: Simulation, after: Simulation) {
   }
 }
 
+// Only a failure raises an alarm or reverses a protected doorway, and an alarm names its event.
+fn expect_alarms_right(before: Simulation, after: Simulation, is_setting: Bool) {
+  for i, doorway in after.suite.doorways {
+    is_raised = input(after, 9000 + i) == 1
+    expect is_raised == (doorway.is_protected and input(after, 7000 + i) != 1)
+
+    cause = event_at(after, 20_000 + 6 * i)
+    if is_raised and input(before, 9000 + i) == 0 {
+      expect not is_setting and cause == event_at(after, 10)
+    } else {
+      expect cause == event_at(before, 20_000 + 6 * i)
+    }
+
+    if is_setting and doorway.is_protected and input(after, 7000 + i) == 2 {
+      expect input(before, 7000 + i) == 2
+    }
+  }
+}
+
 // A few writes run past the end of their block.
 fn draw_write(edit rng: random.Rng, suite: Suite, has_drills: Bool) -> (u16, List<u16>) {
   (rooms, hoods, doorways) = (suite.rooms.size, suite.hoods.size, suite.doorways.size)
@@ -200,7 +219,12 @@ fn write_at_random(
     for i, value in values { expect holding_registers.value_at(state, start + i) == value }
     expect_rules_kept(state)
     expect_causes_right(before, state)
+    expect_alarms_right(before, state, is_setting: start < 5000)
   }
+
+  expect outcome_of(edit state, 5000, [0]) == :accepted and model.write(5000, [0]) == :accepted
+  expect_same_registers(state, model)
+  expect_rules_kept(state)
 
   Run { state, outcomes }
 }
@@ -223,7 +247,7 @@ test "the rules hold through a long run that has refusals and reversals" {
   expect state.reversal_causes.map(cause => cause is not none) == [true, false, false, true, false]
 }
 
-test "the rules hold in random suites that meet every outcome, reversals and shortages" {
+test "the rules hold in random suites that meet every outcome, reversals, alarms and shortages" {
   set_time_limit(120s)
   var rng = random.new(1), runs = List<Run>()
   for i in 0..2_000 {
@@ -233,5 +257,6 @@ test "the rules hold in random suites that meet every outcome, reversals and sho
 
   for outcome in Outcome.all { expect runs.count(run => run.outcomes.has(outcome)) >= 10 }
   expect runs.count(run => run.state.reversal_causes.any(cause => cause is not none)) >= 10
+  expect runs.count(run => run.state.alarm_causes.any(cause => cause is not none)) >= 10
   expect runs.count(run => run.state.hoods.any(hood => hood.is_in_use and hood.is_starved())) >= 10
 }

@@ -22,10 +22,12 @@ pub type Simulation {
   // The event that started each doorway's latest reversal. It's kept after the reversal ends, so
   // that a caller who polls slowly still learns of it.
   pub readonly reversal_causes: List<Event?>,
+  // The event that last raised each doorway's containment alarm, which is kept in the same way.
+  pub readonly alarm_causes: List<Event?>,
 }
   claim @controls.fits(@suite)
   claim @rooms.size == @suite.rooms.size and @doorways.size == @suite.doorways.size
-  claim @reversal_causes.size == @doorways.size
+  claim @reversal_causes.size == @doorways.size and @alarm_causes.size == @doorways.size
   claim readings.measure(@suite, @controls.settings, @failures, @hoods)
     == Readings { rooms: @rooms, doorways: @doorways }
   claim if not @controls.drill.is_on {
@@ -125,7 +127,7 @@ pub fn Simulation.new(take suite: Suite) -> Simulation {
 
   controls = Controls.initial(suite)
   Steady { failures, hoods, rooms, doorways } = settle_without_drill(suite, controls.settings)
-  reversal_causes = List<Event?>.filled(doorways.size, none)
+  no_causes = List<Event?>.filled(doorways.size, none)
   Simulation {
     suite: Frozen.of(suite),
     controls,
@@ -133,7 +135,8 @@ pub fn Simulation.new(take suite: Suite) -> Simulation {
     hoods,
     rooms,
     doorways,
-    reversal_causes,
+    reversal_causes: no_causes,
+    alarm_causes: no_causes,
   }
 }
 
@@ -174,6 +177,11 @@ pub fn Simulation.apply(edit self, take controls: Controls, change: Change) {
     }
   })
 
+  alarm_causes = List<Event?>.filled_by(@doorways.size, i => {
+    is_raised = raises_alarm(@suite.doorways[i], doorways[i]) and not @has_alarm(i)
+    if is_raised { latest_event } else { @alarm_causes[i] }
+  })
+
   self = Simulation {
     suite: @suite,
     controls,
@@ -183,6 +191,7 @@ pub fn Simulation.apply(edit self, take controls: Controls, change: Change) {
     doorways,
     latest_event,
     reversal_causes,
+    alarm_causes,
   }
 }
 
@@ -190,6 +199,23 @@ pub fn Simulation.event_count(self) -> Int { @latest_event?.number else 0 }
 
 pub fn Simulation.available_capacity(self) -> LitersPerSecond {
   @failures.remaining(@controls.settings.exhaust_capacity)
+}
+
+pub fn Simulation.has_alarm(self, doorway: Int) -> Bool {
+  raises_alarm(@suite.doorways[doorway], @doorways[doorway])
+}
+
+pub fn Simulation.alarm_count(self) -> Int {
+  var count = 0
+  for doorway in 0..@doorways.size {
+    if @has_alarm(doorway) { count += 1 }
+  }
+
+  count
+}
+
+fn raises_alarm(doorway: Doorway, shown: DoorwayReading) -> Bool {
+  doorway.is_protected and shown.direction != :clean_to_dirty
 }
 
 fn Simulation.failures_under(self, next: Drill) -> Failures {
