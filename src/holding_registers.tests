@@ -23,3 +23,43 @@ test "one bad value or address spoils the whole write" {
   expect write(edit state, 2002, [100, 100]) fails Exception.illegal_address
   expect state == Simulation(suite_of(example))
 }
+
+// This is the example with 995 cracks added in front, so that its last doors, the hatch at 4998 and
+// the store door at 4999, are next to the drill's register.
+fn with_most_doorways() -> Simulation {
+  crack = `{ "name": "crack", "clean": "outside", "dirty": "corridor", "gap_cm2": 1 },`
+  Simulation(suite_of(example.replace(`"doorways": [`, `"doorways": [` + crack.repeat(995))))
+}
+
+test "a write that runs from unchanged doors into the drill may raise an alarm" {
+  var state = with_most_doorways()
+  write(edit state, 7003, [1])
+  write(edit state, 4998, [0, 0, 1])
+  expect state.has_alarm(999) and state.alarm_causes[999]?.change.address == 5000
+}
+
+test "a write that changes a door and starts the drill is judged as a setting" {
+  var state = with_most_doorways()
+  write(edit state, 7003, [1])
+  before = state
+  expect write(edit state, 4999, [1, 1]) fails Refusal.stops(999, _)
+  expect state == before
+
+  write(edit state, 7003, [0])
+  write(edit state, 4999, [1, 1, 10])
+  expect state.available_capacity() == 1080 and state.alarm_count() == 0
+}
+
+test "ending the drill in the same write doesn't let an unsafe door open" {
+  var state = with_most_doorways()
+  write(edit state, 1002, [-1500, -120].map(setpoint => u16.wrap(setpoint)))
+  write(edit state, 2000, [300])
+  write(edit state, 7003, [1])
+  write(edit state, 5000, [1])
+  before = state
+  expect write(edit state, 4998, [1, 0, 0]) fails Refusal.reverses(999, _)
+  expect state == before and state.has_alarm(999)
+
+  write(edit state, 4999, [1, 0])
+  expect state.alarm_count() == 0
+}
