@@ -41,7 +41,7 @@ pub data Airflow { rooms: List<RoomAir>, flows: List<F64> }
 
 // Every room needs a chain of openings to the outside.
 pub fn solve(rooms: [Ducts], openings: [Opening]) -> Airflow {
-  claim result.rooms.size == rooms.size
+  claim result.rooms.size == rooms.size and result.flows.size == openings.size
 
   var pressures = rooms.map(room => room.setpoint), balanced_rounds = 0
   for _ in 0..max_rounds {

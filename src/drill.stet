@@ -39,6 +39,23 @@ pub data Failures {
   is_door_forced: List<Bool>,
 }
 
+// These are the failures that the drill has prepared, wherever its stuck valves stuck.
+pub spec fn Failures.follow(self, drill: Drill, suite: Suite) -> Bool {
+  @capacity_lost == drill.capacity_lost
+    and @is_exhaust_stopped == drill.is_exhaust_stopped
+    and @is_door_forced == drill.is_door_forced
+    and @fixed_supplies.size == suite.rooms.size
+    and drill.fits(suite)
+    and every i, supply in @fixed_supplies {
+      match drill.valves[i] {
+        :working => supply is none
+        :stuck => supply is not none
+        :shut => supply == 0
+        :wide_open => supply == suite.rooms[i].max_supply
+      }
+    }
+}
+
 pub fn no_failures(suite: Suite) -> Failures {
   Failures {
     capacity_lost: 0,

@@ -146,10 +146,15 @@ pub fn write(edit state: Simulation, start: u16, values: [u16]) {
     is_written(old state.controls, state.controls, start, values)
   }
 
-  // A valid write is accepted if the simulation allows it. Only a valid one is refused.
+  // A valid write is accepted if it's a repeat, or the simulation allows it. Only a valid one is
+  // refused.
   claim if are_valid(state.suite, start, values) {
     propose(old state, start, values) returns wanted
-      and if (old state).allows(wanted) { succeeds } else { fails Refusal(_) }
+      and if wanted == old state.controls or (old state).allows(wanted) {
+        succeeds
+      } else {
+        fails Refusal(_)
+      }
   } else if all_exist(old state.controls, start, values) {
     fails Exception(:illegal_value)
   } else {
@@ -165,8 +170,28 @@ pub fn write(edit state: Simulation, start: u16, values: [u16]) {
       and describes(event.change, old state.controls, start, values)
   }
 
-  // That event is shown at each doorway that the write reverses, and at no other.
-  claim input_registers.shows_causes(old state, state)
+  // That event is shown at each doorway that the write reverses, and at no other. So it is with
+  // alarms.
+  claim input_registers.shows_causes(old state, state, watched: 7_000, value: 2, causes: 10_000)
+  claim input_registers.shows_causes(old state, state, watched: 9_000, value: 1, causes: 20_000)
+
+  // Ending a drill is never refused, and nor is preparing one.
+  claim if start == 5_000 and values.first() == 0 and are_valid(state.suite, start, values) {
+    succeeds
+  }
+
+  claim if start > 5_000
+      and not old state.controls.drill.is_on
+      and are_valid(state.suite, start, values) {
+    succeeds
+  }
+
+  // No setting raises an alarm or reverses a protected doorway, whatever else its write changes.
+  claim if start + values.size <= 5_000 or state.controls.settings != old state.controls.settings {
+    input_registers.shows_no_new_breach(old state, state)
+  }
+
+  claim input_registers.keeps_stuck_supplies(old state, state)
 
   controls = propose(state, start, values)
 
@@ -190,6 +215,8 @@ fn propose(state: Simulation, start: u16, values: [u16]) -> Controls fails Excep
   }
 
   claim if succeeds and changes_nothing(state.controls, start, values) { result == state.controls }
+  claim if succeeds and start > 5_000 { result.drill.is_on == state.controls.drill.is_on }
+  claim if succeeds and start >= 5_000 { result.settings == state.controls.settings }
 
   // Modbus checks every address before it looks at any value.
   for offset, _ in values { _ = value_at(state, start + offset) }
@@ -236,6 +263,8 @@ fn set(edit controls: Controls, suite: Suite, address: Size, value: u16) fails E
   claim succeeds == is_valid(suite, address, value)
   claim if succeeds { is_written(old controls, controls, address, [value]) }
   claim if register(old controls, address) == value { controls == old controls }
+  claim if address != 5_000 { controls.drill.is_on == old controls.drill.is_on }
+  claim if address >= 5_000 { controls.settings == old controls.settings }
 
   (block, index) = locate(suite, address)
   edit settings = controls.settings

@@ -113,17 +113,41 @@ spec fn event_word(event: Event?, word: Int) -> Int {
   }
 }
 
-// Where a doorway's direction has come to read 2, its six registers show the latest event. At every
-// other doorway they're as they were.
-pub spec fn shows_causes(before: Simulation, after: Simulation) -> Bool {
+// Where a doorway's register in the block at `watched` has come to read `value`, its six in the
+// block at `causes` show the latest event. At every other doorway they're as they were.
+pub spec fn shows_causes(
+  before: Simulation,
+  after: Simulation,
+  watched: Int,
+  value: Int,
+  causes: Int,
+) -> Bool {
   every i in 0..before.suite.doorways.size {
     every word in 0..6 {
-      address = 10_000 + 6 * i + word
-      if register(after, 7_000 + i) == 2 and register(before, 7_000 + i) != 2 {
+      address = causes + 6 * i + word
+      if register(after, watched + i) == value and register(before, watched + i) != value {
         register(after, address) == register(after, 10 + word)
       } else {
         register(after, address) == register(before, address)
       }
+    }
+  }
+}
+
+// No alarm has been raised, and no protected doorway has begun to read as reversed.
+pub spec fn shows_no_new_breach(before: Simulation, after: Simulation) -> Bool {
+  every i, doorway in before.suite.doorways {
+    (register(after, 9_000 + i) == 0 or register(before, 9_000 + i) == 1)
+      and if doorway.is_protected and register(after, 7_000 + i) == 2 {
+        register(before, 7_000 + i) == 2
+      }
+  }
+}
+
+pub spec fn keeps_stuck_supplies(before: Simulation, after: Simulation) -> Bool {
+  every i, valve in after.controls.drill.valves {
+    if after.controls.drill.is_on and valve == :stuck {
+      register(after, 2_000 + i) == register(before, 2_000 + i)
     }
   }
 }
@@ -146,6 +170,15 @@ pub fn value_at(state: Simulation, address: Size) -> u16 fails Exception {
   claim every i, doorway in state.suite.doorways {
     if doorway.is_protected and address == 7_000 + i and not state.controls.drill.is_on {
       succeeds and result == 1
+    }
+  }
+
+  // A valve reads 3 exactly while a failure acts on it, and its supply follows that failure.
+  claim every i, valve in state.controls.drill.valves {
+    if address == 3_000 + i {
+      succeeds and (result == 3) == (state.controls.drill.is_on and valve != :working)
+    } else if address == 2_000 + i and state.controls.drill.is_on and valve is :shut | :wide_open {
+      succeeds and result == if valve == :shut { 0 } else { state.suite.rooms[i].max_supply }
     }
   }
 

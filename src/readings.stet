@@ -19,6 +19,17 @@ pub data RoomReading {
 pub data DoorwayReading { direction: Direction, flow: LitersPerSecond }
 pub data Readings { rooms: List<RoomReading>, doorways: List<DoorwayReading> }
 
+// Just the valves that have failed say so, and each shows the supply that it's fixed at.
+pub spec fn show_failures(rooms: [RoomReading], failures: Failures) -> Bool {
+  rooms.size <= failures.fixed_supplies.size and every i, room in rooms {
+    if failures.fixed_supplies[i] is some(supply) {
+      room.valve is none and room.supply == supply
+    } else {
+      room.valve is not none
+    }
+  }
+}
+
 // Returns the steady readings, or none if one of them would be too large for its register.
 pub fn measure(
   suite: Suite,
@@ -26,7 +37,11 @@ pub fn measure(
   failures: Failures,
   hoods: [HoodFlow],
 ) -> Readings? {
-  claim if result is some(shown) { shown.rooms.size == suite.rooms.size }
+  claim if result is some(shown) {
+    shown.rooms.size == suite.rooms.size and shown.doorways.size == suite.doorways.size
+  }
+
+  claim if result is some(shown) { show_failures(shown.rooms, failures) }
 
   air = airflow.solve(ducts(suite, settings, failures, hoods), openings(suite, settings, failures))
   var measured = Readings { rooms: [], doorways: [] }
@@ -38,6 +53,7 @@ pub fn measure(
   measured
 }
 
+// To the solver, a failed valve is one whose range is a single supply.
 fn ducts(suite: Suite, settings: Settings, failures: Failures, hoods: [HoodFlow]) -> List<Ducts> {
   var rooms = List.filled_by(suite.rooms.size, i => Ducts {
     setpoint: F64(settings.setpoints[i]) / 10,

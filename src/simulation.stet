@@ -30,7 +30,10 @@ pub type Simulation {
   claim @reversal_causes.size == @doorways.size and @alarm_causes.size == @doorways.size
   claim readings.measure(@suite, @controls.settings, @failures, @hoods)
     == Readings { rooms: @rooms, doorways: @doorways }
-  claim if not @controls.drill.is_on {
+  claim readings.show_failures(@rooms, @failures)
+  claim if @controls.drill.is_on {
+    @failures.follow(@controls.drill, @suite)
+  } else {
     @failures == no_failures(@suite) and is_contained(@suite.doorways, @doorways)
   }
   claim is_safe(@suite, @controls.settings)
@@ -39,6 +42,14 @@ pub type Simulation {
   claim exhaust.serves_in_order(@hoods)
   claim exhaust.uses_capacity_well(@hoods, @failures.remaining(@controls.settings.exhaust_capacity))
   claim (@latest_event?.number else 0) >= 0
+  // Every alarm names an event, and so does every reversal at a protected doorway.
+  claim every i, doorway in @suite.doorways {
+    if doorway.is_protected and @doorways[i].direction != :clean_to_dirty {
+      @alarm_causes[i] is some(event)
+        and 1 <= event.number <= (@latest_event?.number else 0)
+        and (@doorways[i].direction == :still or @reversal_causes[i] is not none)
+    }
+  }
   // No doorway blames an event that hasn't happened.
   claim every cause in @reversal_causes {
     if cause is some(event) { 1 <= event.number <= (@latest_event?.number else 0) }
@@ -60,14 +71,10 @@ spec fn is_contained(doorways: [Doorway], shown: [DoorwayReading]) -> Bool {
 }
 
 // Clean to dirty is best, then still, then reversed.
-spec fn is_no_worse(
-  doorways: [Doorway],
-  before: [DoorwayReading],
-  after: [DoorwayReading],
-) -> Bool {
+spec fn is_no_worse(doorways: [Doorway], before: [Direction], after: [DoorwayReading]) -> Bool {
   before.size == doorways.size and after.size == doorways.size and every i, doorway in doorways {
     if doorway.is_protected {
-      match before[i].direction {
+      match before[i] {
         :clean_to_dirty => after[i].direction == :clean_to_dirty
         :still => after[i].direction != :reversed
         :reversed => true
@@ -83,13 +90,13 @@ pub spec fn is_safe(suite: Suite, settings: Settings) -> Bool {
     and is_contained(suite.doorways, steady.doorways)
 }
 
-// README.md's rule for which valid writes are accepted.
+// README.md's rule for which changes are accepted.
 pub spec fn Simulation.allows(self, wanted: Controls) -> Bool {
   if not wanted.drill.is_on { return is_safe(@suite, wanted.settings) }
 
   steady = predict(@suite, wanted.settings, @failures_under(wanted.drill)) else return false
   wanted.settings == @controls.settings
-    or (is_no_worse(@suite.doorways, @doorways, steady.doorways)
+    or (is_no_worse(@suite.doorways, @directions(), steady.doorways)
       and is_safe(@suite, wanted.settings))
 }
 
@@ -124,6 +131,9 @@ pub fn Simulation.new(take suite: Suite) -> Simulation {
   }
 
   claim if succeeds { result.latest_event is none }
+  claim if succeeds {
+    every cause in result.reversal_causes + result.alarm_causes { cause is none }
+  }
 
   controls = Controls.initial(suite)
   Steady { failures, hoods, rooms, doorways } = settle_without_drill(suite, controls.settings)
@@ -160,6 +170,28 @@ pub fn Simulation.apply(edit self, take controls: Controls, change: Change) {
         cause == (old @reversal_causes)[i]
       }
     }
+  }
+
+  // So it is with the alarms that it raised.
+  claim if succeeds {
+    every i, cause in @alarm_causes {
+      if @has_alarm(i) and not (old self).has_alarm(i) {
+        cause == @latest_event
+      } else {
+        cause == (old @alarm_causes)[i]
+      }
+    }
+  }
+
+  // A stuck valve's supply stays as it was, whether or not this event made it stick.
+  claim if succeeds and controls.drill.is_on {
+    every i, room in @rooms {
+      if controls.drill.valves[i] == :stuck { room.supply == (old @rooms)[i].supply }
+    }
+  }
+
+  claim if controls.settings != old @controls.settings {
+    is_no_worse(@suite.doorways, (old self).directions(), @doorways)
   }
 
   Steady { failures, hoods, rooms, doorways } = if controls.drill.is_on {
@@ -222,16 +254,21 @@ fn Simulation.failures_under(self, next: Drill) -> Failures {
   next.failures(@suite, @rooms.map(room => room.supply))
 }
 
+fn Simulation.directions(self) -> List<Direction> { @doorways.map(shown => shown.direction) }
+
 fn is_reversed(shown: DoorwayReading) -> Bool { shown.direction is :reversed }
 
 // Works out the steady state that these controls lead to during a drill, unless it has to be
 // refused.
 fn Simulation.settle_in_drill(self, controls: Controls) -> Steady {
+  proved require controls.drill.is_on
+  claim succeeds == @allows(controls)
+
   next = settle(@suite, controls.settings, @failures_under(controls.drill))
   if controls.settings == @controls.settings { return next }
 
   // A write that changes a setting is judged as one, even if it changes the drill too.
-  check_protection(@suite.doorways, next.doorways, @doorways.map(shown => shown.direction))
+  check_protection(@suite.doorways, next.doorways, @directions())
   _ = settle_without_drill(@suite, controls.settings) catch reason {
     fail Refusal.only_with_drill_off(reason)
   }
@@ -258,6 +295,7 @@ fn settle(suite: Suite, settings: Settings, take failures: Failures) -> Steady {
 
 fn check_protection(doorways: [Doorway], shown: [DoorwayReading], worst_allowed: [Direction]) {
   require shown.size == doorways.size and worst_allowed.size == doorways.size
+  claim succeeds == is_no_worse(doorways, worst_allowed, shown)
 
   for i, doorway in doorways {
     if not doorway.is_protected { continue }
