@@ -87,7 +87,7 @@ fn draw_space(edit rng: random.Rng, room_count: Size) -> Space {
 
 // Solves a random suite, and returns whether its pressures are in the registers' range. Beyond it
 // the solver only has to finish, since such a state is refused.
-fn try_suite(seed: u64, room_count: Size) -> Bool {
+fn try_suite(seed: u64, room_count: Size, have_valves_failed: Bool = false) -> Bool {
   var rng = random.new(seed), rooms = List<Ducts>(), openings = List<Opening>()
   most_flow = [4.0, 300.0, 32_000.0][rng.below(3)]
   most_pressure = [3.0, 50.0, 3_276.0][rng.below(3)]
@@ -103,6 +103,13 @@ fn try_suite(seed: u64, room_count: Size) -> Bool {
     for _ in 0..=rng.below(3) {
       from = draw_space(edit rng, room)
       openings.push(Opening { from, to: :room(room), area_cm2: 1 + draw(edit rng, 131_070) })
+    }
+  }
+
+  if have_valves_failed {
+    for i, air in solve(rooms, openings).rooms {
+      supply = [air.supply.round(), 0, rooms[i].max_supply][rng.below(3)]
+      rooms[i] = Ducts { ..rooms[i], min_supply: supply, max_supply: supply }
     }
   }
 
@@ -122,6 +129,12 @@ test "suites of up to the largest size settle to a steady state" {
   set_time_limit(120s)
   in_range = List.filled_by(300, i => try_suite(u64(i), i % 100 + 1))
   expect in_range.count(is_in_range => is_in_range) > 50
+}
+
+test "suites settle with every valve stuck, shut or wide open" {
+  set_time_limit(120s)
+  in_range = List.filled_by(100, i => try_suite(u64(i), i + 1, have_valves_failed: true))
+  expect in_range.count(is_in_range => is_in_range) > 15
 }
 
 // Draws 0 half of the time, and otherwise a number of any magnitude from 0.001 to 1,000.

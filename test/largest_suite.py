@@ -11,6 +11,7 @@ from concurrent.futures import ThreadPoolExecutor
 ROOMS, HOODS, DOORWAYS = 100, 1000, 1000
 MAX_READ, MAX_WRITE = 125, 123
 CAPACITY = 30_000
+STUCK, SHUT, WIDE_OPEN = 1, 2, 3
 PORT = int(os.environ["PORT"])
 
 
@@ -54,7 +55,7 @@ class Client:
         return values
 
     def write(self, start, values):
-        """Returns false if the setting is refused."""
+        """Returns false if the write is refused."""
         count = len(values)
         request = struct.pack(f">BHHB{count}H", 16, start, count, 2 * count, *values)
         reply = self.ask(request)
@@ -69,16 +70,19 @@ def move_sashes(number):
         assert len(set(client.read_input(4000, MAX_WRITE))) == 1, "a read saw part of a write"
 
 
+def move_sashes_together(when):
+    started = time.monotonic()
+    with ThreadPoolExecutor(20) as pool:
+        list(pool.map(move_sashes, range(20)))
+    print(f"100 writes {when} took {time.monotonic() - started:.2f} s")
+
+
 def check_server():
     client = Client()
     assert client.read_input(0, 3) == [ROOMS, HOODS, DOORWAYS]
     assert client.write(3000 + HOODS - MAX_WRITE, [1] * MAX_WRITE)
     assert client.write(4000 + DOORWAYS - MAX_WRITE, [1] * MAX_WRITE)
-
-    started = time.monotonic()
-    with ThreadPoolExecutor(20) as pool:
-        list(pool.map(move_sashes, range(20)))
-    print(f"100 writes took {time.monotonic() - started:.2f} s")
+    move_sashes_together("with the drill off")
 
     needed, drawn, alarms = (client.read_input(start, HOODS) for start in (4000, 5000, 6000))
     assert sum(drawn) == CAPACITY
@@ -96,6 +100,36 @@ def check_server():
     assert client.read_input(1000, ROOMS) == pressures
 
 
+def check_drill():
+    client = Client()
+    assert client.write(0, [CAPACITY]) and client.write(2000, [400] * MAX_WRITE)
+    pressures, flows = client.read_input(1000, ROOMS), client.read_input(8000, DOORWAYS)
+    supplies = client.read_input(2000, ROOMS)
+
+    assert client.write(6000, [STUCK, SHUT, WIDE_OPEN, WIDE_OPEN] * (ROOMS // 4))
+    assert client.write(7000, [1] * ROOMS)
+    for first in range(ROOMS, DOORWAYS, MAX_WRITE):
+        assert client.write(8000 + first, [1] * min(MAX_WRITE, DOORWAYS - first))
+
+    # The last doors are open already, and this write runs on from them into the drill's registers.
+    assert client.write(5002 - MAX_WRITE, [1] * (MAX_WRITE - 1) + [50])
+    start = client.read_input(10, 6)
+    assert start[2:] == [5000, 0, 1, 2]
+    move_sashes_together("during a drill")
+
+    assert client.read_input(3, 2) == [ROOMS, CAPACITY // 2]
+    assert client.read_input(3000, ROOMS) == [3] * ROOMS
+    assert client.read_input(2000, ROOMS)[::4] == supplies[::4]
+    assert client.read_input(9000, DOORWAYS) == [1] * ROOMS + [0] * (DOORWAYS - ROOMS)
+    assert client.read_input(20_000, 6 * DOORWAYS) == start * ROOMS + [0] * 6 * (DOORWAYS - ROOMS)
+
+    assert client.write(5000, [0])
+    assert client.read_input(3, 2) == [0, CAPACITY]
+    assert client.write(2000, [400] * MAX_WRITE)
+    assert client.read_input(1000, ROOMS) == pressures
+    assert client.read_input(8000, DOORWAYS) == flows
+
+
 with open("suite.json", "w") as file:
     json.dump(describe_suite(), file)
 
@@ -104,6 +138,7 @@ with subprocess.Popen(command, stdout=subprocess.PIPE) as server:
     try:
         assert server.stdout.readline().startswith(b"listening on"), "the server didn't start"
         check_server()
+        check_drill()
     finally:
         server.terminate()
 assert server.returncode == 0, "the server didn't stop cleanly"
