@@ -3,7 +3,8 @@
 A Modbus TCP server that simulates the airflow in a suite of laboratories. You describe the rooms,
 doorways and fume hoods in a file. Your building software then moves sashes, opens doors and changes
 setpoints. After each write the server shares out the exhaust, sets the supply valves and solves the
-leakage between rooms. It refuses a write that would reverse the flow at a protected doorway.
+leakage between rooms. It refuses a setting that would reverse the flow at a protected doorway.
+In a [drill](#failure-drills), fans, valves and doors fail, and such a doorway can raise an alarm.
 
 ## Running it
 
@@ -68,43 +69,86 @@ as one change.
 | 3000 + h | 0 idle, 1 in use |
 | 4000 + d | 0 closed, 1 open |
 
+| Address | Failure, 0 at first |
+|-|-|
+| 5000 | The drill: 0 off, 1 on |
+| 5001 | Percent of the exhaust capacity lost, 0 to 100 |
+| 6000 + r | Supply valve: 0 working, 1 stuck, 2 shut, 3 wide open |
+| 7000 + r | General exhaust: 0 running, 1 stopped |
+| 8000 + d | Door: 0 as set, 1 forced open |
+
 **Input registers** are read by function 4.
 
 | Address | Reading |
 |-|-|
 | 0, 1, 2 | The numbers of rooms, hoods and doorways |
+| 3 | How many containment alarms are raised |
+| 4 | The exhaust capacity available now, L/s |
 | 10 to 15 | The latest event |
 | 1000 + r | Pressure, in 0.1 Pa |
 | 2000 + r | Supply, L/s |
-| 3000 + r | Supply valve: 0 holding the pressure, 1 fully open, 2 at its minimum |
+| 3000 + r | Supply valve: 0 holding the pressure, 1 fully open, 2 at its minimum, 3 a failure is acting on it |
 | 4000 + h | Exhaust needed, L/s |
 | 5000 + h | Exhaust drawn, L/s |
 | 6000 + h | Alarm: 1 while the hood draws less than it needs |
 | 7000 + d | Direction: 0 still, 1 clean to dirty, 2 reversed |
 | 8000 + d | Flow in that direction, L/s |
+| 9000 + d | Containment alarm: 1 while a protected doorway is still or reversed |
 | 10000 + 6d | The event that started the doorway's latest reversal, kept after that has ended |
+| 20000 + 6d | The event that last took the doorway's alarm from 0 to 1, kept after it clears |
 
 An **event** is an accepted write that changed something. It takes six registers: its number (high
 half, then low), the first holding register that it changed, that register's old and new values, and
 how many registers it changed. All six are 0 if there has been no such event.
 
 **Exceptions** are 1 for an unknown function, 2 for an address that isn't listed above, 3 for a bad
-value or count, and 4 for a refused setting. The server's log gives the reason for each refusal.
+value or count, and 4 for a refused write. The server's log gives the reason for each refusal, with
+the number and name of the doorway if one is at fault.
+
+**The scale** is -3276.8 to 3276.7 Pa for a room, and up to 65,535 L/s for a doorway. Any write that
+would put a reading outside it is refused, even a failure.
+
+## Failure drills
+
+Failures act only while the drill is on, so you can prepare several and start them together. They
+alter no setting's register, and ending the drill leaves them prepared.
+
+- The hoods share the remaining capacity, rounded down, in the usual order and with the usual alarms.
+- A shut valve supplies 0, even below its minimum. A wide open one supplies its maximum.
+- A stuck valve supplies what its supply register showed just before the write that made the sticking
+  act. It keeps that until its failure register changes or the drill ends.
+
+A failure may stop or reverse the flow at a protected doorway, which raises that doorway's alarm. It's
+refused only if a reading would go off scale. In the example, the synthesis valve can't be shut with
+both of that room's sashes right up, since the room would be at -3326.9 Pa.
+
+During a drill, a valid setting is accepted exactly when both of these are true:
+
+1. With the failures acting, every reading is on scale and no protected doorway's direction gets
+   worse. Clean to dirty is best, then still, then reversed.
+2. It would be accepted with the drill off. If only this one fails, the log says `only with the drill
+   off` before the reason.
+
+So your software can keep working while an alarm stands, and the drill can always be ended. In a suite
+of 1,000 doorways, one write can run from the last doors into 5000. If it changes a door, all of it is
+judged as a setting.
 
 ## The model
 
 The flow through an opening is 0.0827 L/s for each cm², times the square root of the difference in
 pascals. Below 0.001 Pa it's proportional to the difference. A room's valve supplies whatever holds
 the setpoint. If that is outside its range, it stays at its limit, and the pressure moves until the
-leakage makes up the rest. Only steady states are simulated.
+leakage makes up the rest, as it does around a failed valve. Only steady states are simulated.
 
 ## What's proved and what's tested
 
 Proved, for every suite and every series of writes:
 - The simulation keeps the suite that it was given, with the same doorways protected.
-- Provided that the solver finishes, a write is accepted exactly when it's valid and safe. It's valid
-  if each register exists and may hold its value. It's safe if the solver's answer fits the
-  registers, and has air flowing from clean to dirty at every protected doorway.
+- Provided that the solver finishes, a write is accepted exactly when it's valid and allowed. It's
+  valid if each register exists and may hold its value. If it leaves the drill off, it's allowed if
+  the solver's answer is on scale, and has air flowing from clean to dirty at every protected
+  doorway. If it leaves the drill on, a setting has to meet the two conditions above, and a failure
+  only has to be on scale.
 - An invalid write is called a bad address if any of its registers is missing, and otherwise a bad
   value.
 - A write that is refused leaves the simulation exactly as it was.
@@ -112,20 +156,29 @@ Proved, for every suite and every series of writes:
   the next event, whose six registers describe it as above.
 - Where a write makes a doorway's direction turn to 2, that doorway's six registers show that write's
   event. No other doorway's six change.
+- A doorway's containment alarm is 1 exactly when it's protected and its direction isn't 1, and
+  register 3 counts those. A raised alarm always names an event. Its six registers take the event of
+  each write that raises it, and change at no other time.
+- No write that changes a setting raises an alarm, or starts a reversal at a protected doorway.
+- With the drill off, the solver's answer is the one for no failures, and every protected doorway's
+  direction is 1. A valid write that starts at 5000 with a 0 is never refused, and nor is one that
+  prepares a failure with the drill off.
+- A valve reads 3 exactly while a failure acts on it. Its supply then reads 0 if it's shut, and its
+  maximum if it's wide open. A write that leaves it stuck doesn't change that reading.
 - Each address in the tables above shows that part of the simulation, and no other can be read.
 - No idle hood gets any exhaust while a hood in use is short. Within each of those two groups, no
   hood gets any while one that was described earlier is short.
-- The hoods never draw more than the capacity, and none is short while some is spare.
+- The hoods never draw more than the available capacity, and none is short while some is spare.
 - What a hood is said to need is the least that covers its minimum and its face velocity. Its alarm
   register is 1 exactly when it draws less than that.
-- The solved pressures and flows are never out of date with the settings.
+- The solved pressures and flows are never out of date with the settings or the failures.
 - Every well-formed request for function 3, 4, 6 or 16 is decoded as it was sent, and no other is.
   The rest are called a bad value, or an unknown function if they aren't for one of those four. A
   write is confirmed only if it was accepted.
 
 Checked at the start and on every change:
-- The solved flow at each protected doorway is from clean to dirty. It's proved that no state gets
-  past this check, so that such a doorway's register always reads 1.
+- The solved flow at each protected doorway is from clean to dirty with the drill off, and no worse
+  after a setting during a drill. It's proved that no write gets past these checks.
 - The air balances, or the solver doesn't answer.
 
 The proofs take the solver's readings as given, and say nothing about a request that panics, as one
@@ -134,15 +187,18 @@ would if the solver didn't finish. The proofs about reading cover one register a
 Only tested:
 - That the solver finishes, and that its pressures and flows are right. It's compared with cases
   worked by hand, and with the physical laws on random suites, some of which have hundreds of equal
-  doors. On random suites whose answer is known, it has to come within 0.005 Pa and 0.005 L/s. A
-  register can still be one step off where the true value is that close to halfway between two, and
-  a valve that just holds its setpoint at its limit may show either state.
+  doors or no working valve. On random suites whose answer is known, it has to come within 0.005 Pa
+  and 0.005 L/s. A register can still be one step off where the true value is that close to halfway
+  between two, and a valve that just holds its setpoint at its limit may show either state.
 - That the solver is given the right rooms and openings, that its answer becomes the right readings
   and directions, and the settings at the start. Random writes to random suites are compared with a
   plain model, which says how each has to end and what every register then holds. The model uses the
   same solver, so the registers are also checked against the flow formula and the balance of air.
+- That a failed valve, a stopped exhaust and a forced door each reach the solver. The model has
+  drills too.
 - Reading the description, Modbus headers, gathering registers into a reply, the exceptions' numbers,
-  timeouts, a full server, and clients that act at the same time.
+  the log's reasons, timeouts, a full server, and clients that act at the same time.
 
-On the largest suite, a write takes about 12 ms, and the server about 16 MB. The slowest of 400,000
-random suites took 0.4 s to solve, and other clients wait for that long.
+On the largest suite, a write takes about 12 ms, and the server about 16 MB. A setting during a drill
+is solved twice, so it takes twice as long. The slowest of 400,000 random suites took 0.4 s to solve,
+and other clients wait for that long.
