@@ -1,11 +1,14 @@
 # Notes
 
 ## Open questions
-- **How is a write judged if it changes both a setting and the drill?** With 1,000 doorways, the last
-  door is at 4999, so one write can run on into 5000 and 5001. If it changes a door, the whole write
-  is judged as a setting, by where it ends up. So it can't raise an alarm, even by starting the
-  drill. If it also ends the drill, it's refused when its doors are unsafe with the drill off: there
-  rules 1 and 9 outrank rule 10. A write that changes no setting is never judged as one.
+- **Should an idle hood get its minimum while a hood in use is short?** Today it doesn't. The ticket
+  "Minimum exhaust first in a shortage" gives every hood its minimum before any is topped up. But
+  SPEC.md says that hoods in use are served before idle ones, which is rule 3, and the ticket neither
+  names that rule nor has a case that breaks it. So rule 3 stands: the hoods in use have both rounds,
+  and then the idle ones do. That differs from the ticket only where the ticket would break rule 3.
+  In its case 4, at a capacity of 405, the hoods draw [0, 0, 405], where its words give
+  [60, 70, 275]. The cost is that an idle hood can be left with no flow, and its alarm raised, though
+  the fan could cover every minimum. If you want it the other way, SPEC.md and rule 3 have to change.
 
 ## Rules that must always hold
 1. With the drill off, air at every protected doorway flows from the clean side to the dirty side,
@@ -13,7 +16,8 @@
 2. A write that is refused leaves every register as it was.
 3. No idle hood gets any exhaust while a hood in use is short of it.
 4. The hoods never draw more than the available capacity, and none is short while some is spare.
-5. A hood that gets less than it needs raises its own alarm, and no other hood's.
+5. A hood that gets less than it needs raises its own alarm, even if it has its minimum, and no other
+   hood's.
 6. A reversed doorway names the event that started the reversal, whatever has happened since.
 7. The air that enters a room equals the air that leaves, and the room is at its intended pressure
    unless its supply valve has failed or can go no further.
@@ -22,11 +26,13 @@
    also refused if it would be refused with the drill off.
 9. An accepted write sets the holding registers that it names and no others. If it changes any, it
    is the next event, and that event describes it.
-10. Ending a drill is never refused.
+10. Ending a drill is never refused, unless the same write changes a door. That is judged as a setting.
 11. No setting makes a protected doorway's direction worse, where clean to dirty is best, then still,
     then reversed. So none raises a containment alarm, or starts a reversal at a protected doorway.
 12. A protected doorway that isn't flowing from clean to dirty raises its own containment alarm, and
     names the event that raised it.
+13. No hood gets more than its minimum while a hood in use is below its own. Nor does an idle hood
+    while another idle one is.
 
 ## Other rules
 - A hood is in use when its own register says so, wherever its sash is.
@@ -34,8 +40,9 @@
   is never held back, which may reverse a protected doorway there.
 - A reversal or an alarm names the whole write, by the first register that it changed, which may have
   had no part in it.
-- Among hoods in use, and then among idle ones, those that are described first are served first and
-  in full. So a shortage starves few hoods, and not all of them a little.
+- Exhaust is shared in two rounds, among hoods in use and then among idle ones. The first gives each
+  its minimum, and the second tops it up to what it needs. In a round, those that are described first
+  are served first and in full.
 - A setting isn't refused for starving a hood. An idle hood raises its alarm too, and an alarm clears
   by itself once the hood has enough.
 - A setpoint that the valve can't reach is accepted, if the airflow that results is safe.
