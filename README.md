@@ -108,12 +108,30 @@ the number and name of the doorway if one is at fault.
 **The scale** is -3276.8 to 3276.7 Pa for a room, and up to 65,535 L/s for a doorway. Any write that
 would put a reading outside it is refused, even a failure.
 
+## Shortages
+
+When the fan can't give every hood what it needs, whether its capacity was lowered or lost in a
+drill, the hoods in use share it in two rounds:
+
+1. Each gets its minimum exhaust.
+2. What's left tops them up to what they need.
+
+Once they all have enough, the idle hoods share the rest in the same two rounds. So an idle hood gets
+nothing, not even its minimum, while a hood in use is short.
+
+Each round takes the hoods in the file's order, and serves one in full before the next. If the exhaust
+runs out, that hood gets the remainder, and those after it get nothing in that round. A hood that
+draws less than it needs raises its alarm, even when it has its minimum.
+
+Say that the example's hoods need 225, 405 and 405 L/s, and the fan has 600. With all three in use,
+they draw 225, 305 and 70. With only the last in use, they draw 125, 70 and 405.
+
 ## Failure drills
 
 Failures act only while the drill is on, so you can prepare several and start them together. They
 alter no setting's register, and ending the drill leaves them prepared.
 
-- The hoods share the remaining capacity, rounded down, in the usual order and with the usual alarms.
+- The hoods share the remaining capacity, rounded down, as in any [shortage](#shortages).
 - A shut valve supplies 0, even below its minimum. A wide open one supplies its maximum.
 - A stuck valve supplies what its supply register showed just before the write that made the sticking
   act. It keeps that until its failure register changes or the drill ends.
@@ -131,7 +149,7 @@ During a drill, a valid setting is accepted exactly when both of these are true:
 
 So your software can keep working while an alarm stands, and the drill can always be ended. In a suite
 of 1,000 doorways, one write can run from the last doors into 5000. If it changes a door, all of it is
-judged as a setting.
+judged as a setting, and may be refused even if it would end the drill.
 
 ## The model
 

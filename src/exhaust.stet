@@ -5,7 +5,14 @@ import ./suite { Hood, LitersPerSecond, SashHeight }
 // An area in square millimeters, times a speed in centimeters a second, counts in these parts.
 const parts_per_liter = 100_000
 
-pub data HoodFlow { is_in_use: Bool, needed: LitersPerSecond, drawn: LitersPerSecond }
+pub data HoodFlow {
+  is_in_use: Bool,
+  minimum: LitersPerSecond,
+  needed: LitersPerSecond,
+  drawn: LitersPerSecond,
+}
+
+type Round = minimums | top_ups
 
 pub fn HoodFlow.is_starved(self) -> Bool { @drawn < @needed }
 
@@ -26,6 +33,7 @@ fn needed_exhaust(hood: Hood, sash_mm: SashHeight) -> LitersPerSecond {
 pub spec fn follows_controls(flows: [HoodFlow], hoods: [Hood], controls: [HoodControls]) -> Bool {
   flows.size == hoods.size and controls.size == hoods.size and every i, flow in flows {
     flow.is_in_use == controls[i].is_in_use
+      and flow.minimum == hoods[i].min_exhaust
       and is_enough(flow.needed, hoods[i], controls[i].sash_mm)
       and not is_enough(flow.needed - 1, hoods[i], controls[i].sash_mm)
   }
@@ -39,12 +47,13 @@ pub spec fn serves_in_use_first(flows: [HoodFlow]) -> Bool {
   }
 }
 
-// Among hoods in use, and among idle ones, none gets anything until the earlier ones have enough.
+// Among hoods in use, and among idle ones, none gets anything until the earlier ones have their
+// minimums, and none is topped up until the earlier ones have enough.
 pub spec fn serves_in_order(flows: [HoodFlow]) -> Bool {
   every j, later in flows {
     every i in 0..j {
       if flows[i].is_in_use == later.is_in_use and flows[i].drawn < flows[i].needed {
-        later.drawn == 0
+        later.drawn <= if flows[i].drawn < flows[i].minimum { 0 } else { later.minimum }
       }
     }
   }
@@ -61,7 +70,8 @@ pub spec fn uses_capacity_well(flows: [HoodFlow], capacity: Int) -> Bool {
   }
 }
 
-// Serves the hoods that are in use and then the idle ones, each in the suite's order.
+// The hoods in use have both rounds before the idle ones have either, since no idle hood may draw
+// while one in use is short.
 pub fn share(capacity: LitersPerSecond, hoods: [Hood], controls: [HoodControls]) -> List<HoodFlow> {
   require controls.size == hoods.size
   claim follows_controls(result, hoods, controls)
@@ -71,38 +81,68 @@ pub fn share(capacity: LitersPerSecond, hoods: [Hood], controls: [HoodControls])
 
   var flows = List.filled_by(hoods.size, i => HoodFlow {
     is_in_use: controls[i].is_in_use,
+    minimum: hoods[i].min_exhaust,
     needed: needed_exhaust(hoods[i], controls[i].sash_mm),
     drawn: 0,
   })
 
   var spare = capacity
-  serve(edit flows, edit spare, is_in_use: true)
-  serve(edit flows, edit spare, is_in_use: false)
+  serve(edit flows, edit spare, :minimums, is_in_use: true)
+  serve(edit flows, edit spare, :top_ups, is_in_use: true)
+  serve(edit flows, edit spare, :minimums, is_in_use: false)
+  serve(edit flows, edit spare, :top_ups, is_in_use: false)
   flows
 }
 
-// Gives what is spare to the hoods that are in use, or to those that aren't.
-fn serve(edit flows: List<HoodFlow>, edit spare: LitersPerSecond, is_in_use: Bool) {
-  proved require every flow in flows { flow.is_in_use != is_in_use or flow.drawn == 0 }
+// What a hood draws once this round has served it in full.
+fn HoodFlow.goal(self, round: Round) -> LitersPerSecond {
+  match round {
+    :minimums => @minimum
+    :top_ups => @needed
+  }
+}
+
+// Gives what is spare to the hoods that are in use, or to those that aren't, in the suite's order.
+fn serve(edit flows: List<HoodFlow>, edit spare: LitersPerSecond, round: Round, is_in_use: Bool) {
+  proved require every flow in flows {
+    flow.is_in_use != is_in_use or flow.drawn <= flow.goal(round)
+  }
+
   claim flows.size == old flows.size and spare <= old spare
   claim total_drawn(flows) + spare == total_drawn(old flows) + old spare
-  claim if serves_in_order(old flows) { serves_in_order(flows) }
   claim every i, flow in flows {
-    was_served((old flows)[i], flow, is_in_use, old spare, spare)
+    was_served((old flows)[i], flow, round, is_in_use, old spare, spare)
+  }
+
+  // No hood gets anything in this round until the earlier ones have been served in full.
+  claim every j, later in flows {
+    every i in 0..j {
+      if flows[i].is_in_use == is_in_use and flows[i].drawn < flows[i].goal(round) {
+        later == (old flows)[j]
+      }
+    }
   }
 
   for edit flow in flows {
     if flow.is_in_use == is_in_use {
-      flow.drawn = min(flow.needed, spare)
-      spare -= flow.drawn
+      given = min(flow.goal(round) - flow.drawn, spare)
+      flow.drawn += given
+      spare -= given
     }
   }
 }
 
 // What one pass of `serve` does to a hood, given what was spare at its start and what is left.
-spec fn was_served(was: HoodFlow, now: HoodFlow, is_in_use: Bool, spare: Int, left: Int) -> Bool {
+spec fn was_served(
+  was: HoodFlow,
+  now: HoodFlow,
+  round: Round,
+  is_in_use: Bool,
+  spare: Int,
+  left: Int,
+) -> Bool {
   if was.is_in_use != is_in_use { return now == was }
   now == HoodFlow { ..was, drawn: now.drawn }
-    and now.drawn <= min(Int(now.needed), spare)
-    and (now.drawn == now.needed or left == 0)
+    and was.drawn <= now.drawn <= min(Int(now.goal(round)), was.drawn + spare)
+    and (now.drawn == now.goal(round) or left == 0)
 }

@@ -139,20 +139,38 @@ fn Model.settle(edit self) -> Outcome {
 }
 
 fn Model.share_exhaust(edit self) {
-  var spare = @setting(0) - (@setting(0) * @failure(5001)).ceil_div(100)
-  @input[4] = spare
-  for in_use in [1, 0] {
-    for i, hood in copy @suite.hoods {
-      if @setting(3000 + i) != in_use { continue }
-
-      mm3_per_second = hood.width_mm * @setting(2000 + i) * hood.face_velocity.units * 10
-      needed = max(mm3_per_second.ceil_div(1_000_000), Int(hood.min_exhaust))
-      @input[4000 + i] = needed
-      @input[5000 + i] = min(needed, spare)
-      @input[6000 + i] = if spare < needed { 1 } else { 0 }
-      spare = max(spare - needed, 0)
-    }
+  @input[4] = @setting(0) - (@setting(0) * @failure(5001)).ceil_div(100)
+  var in_use = List<Int>(), idle = List<Int>()
+  for i, hood in copy @suite.hoods {
+    mm3_per_second = hood.width_mm * @setting(2000 + i) * hood.face_velocity.units * 10
+    @input[4000 + i] = max(mm3_per_second.ceil_div(1_000_000), Int(hood.min_exhaust))
+    if @setting(3000 + i) == 1 { in_use.push(i) } else { idle.push(i) }
   }
+
+  // All of the hoods share the two rounds, except where that would break rule 3.
+  _ = @share_in_two_rounds(in_use + idle, @reading(4))
+  if in_use.any(i => @reading(6000 + i) == 1) and idle.any(i => @reading(5000 + i) > 0) {
+    left = @share_in_two_rounds(in_use, @reading(4))
+    _ = @share_in_two_rounds(idle, left)
+  }
+}
+
+// Returns what is left over.
+fn Model.share_in_two_rounds(edit self, hoods: [Int], capacity: Int) -> Int {
+  var spare = capacity
+  for i in hoods {
+    @input[5000 + i] = min(Int(@suite.hoods[i].min_exhaust), spare)
+    spare -= @reading(5000 + i)
+  }
+
+  for i in hoods {
+    lacking = @reading(4000 + i) - @reading(5000 + i)
+    @input[5000 + i] = @reading(5000 + i) + min(lacking, spare)
+    @input[6000 + i] = if spare < lacking { 1 } else { 0 }
+    spare = max(spare - lacking, 0)
+  }
+
+  spare
 }
 
 fn Model.ducts(self) -> List<Ducts> {
