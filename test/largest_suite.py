@@ -100,6 +100,18 @@ def check_server():
     assert client.read_input(1000, ROOMS) == pressures
 
 
+def check_shortage():
+    client = Client()
+    idle = HOODS - MAX_WRITE
+    assert client.write(2000 + idle, [100] * MAX_WRITE)  # Each hood in use now needs 60.
+
+    assert client.write(0, [20 * MAX_WRITE + 41])
+    assert client.read_input(5000, HOODS) == [0] * idle + [60, 21] + [20] * (MAX_WRITE - 2)
+    assert client.write(0, [60 * MAX_WRITE + 20 * idle + 1])
+    assert client.read_input(5000, HOODS) == [21] + [20] * (idle - 1) + [60] * MAX_WRITE
+    assert client.write(2000 + idle, [0] * MAX_WRITE)
+
+
 def check_drill():
     client = Client()
     assert client.write(0, [CAPACITY]) and client.write(2000, [400] * MAX_WRITE)
@@ -138,6 +150,7 @@ with subprocess.Popen(command, stdout=subprocess.PIPE) as server:
     try:
         assert server.stdout.readline().startswith(b"listening on"), "the server didn't start"
         check_server()
+        check_shortage()
         check_drill()
     finally:
         server.terminate()
