@@ -47,6 +47,17 @@ pub spec fn serves_in_use_first(flows: [HoodFlow]) -> Bool {
   }
 }
 
+// Among hoods in use, and among idle ones, none is topped up until all have their minimums.
+pub spec fn serves_minimums_first(flows: [HoodFlow]) -> Bool {
+  every short in flows {
+    if short.drawn < short.minimum {
+      every other in flows {
+        other.is_in_use != short.is_in_use or other.drawn <= other.minimum
+      }
+    }
+  }
+}
+
 // Among hoods in use, and among idle ones, none gets anything until the earlier ones have their
 // minimums, and none is topped up until the earlier ones have enough.
 pub spec fn serves_in_order(flows: [HoodFlow]) -> Bool {
@@ -70,14 +81,45 @@ pub spec fn uses_capacity_well(flows: [HoodFlow], capacity: Int) -> Bool {
   }
 }
 
+// What the fan has to cover before the hoods in use, or the idle ones, can all have their minimums.
+spec fn owed(flow: HoodFlow, is_in_use: Bool) -> Int {
+  if flow.is_in_use == is_in_use { flow.minimum } else if flow.is_in_use { flow.needed } else { 0 }
+}
+
+// Fumes build up in a hood that is below its minimum, so that only happens if the fan is too small.
+pub spec fn keeps_minimums(flows: [HoodFlow], capacity: Int) -> Bool {
+  every short in flows {
+    if short.drawn < short.minimum { capacity < flows.sum(flow => owed(flow, short.is_in_use)) }
+  }
+}
+
+// While a hood is below its minimum, it draws less than it's owed, and no other draws more.
+proof fn draws_less_than_owed(flows: [HoodFlow], at: Int) {
+  require 0 <= at < flows.size
+  require every flow in flows { max(flow.drawn, flow.minimum) <= flow.needed }
+  require serves_in_use_first(flows) and serves_minimums_first(flows)
+  claim if flows[at].drawn < flows[at].minimum {
+    total_drawn(flows) < flows.sum(flow => owed(flow, flows[at].is_in_use))
+  }
+
+  short = flows[at]
+  if short.drawn < short.minimum {
+    sum_le(flows.without(at), flow => Int(flow.drawn), flow => owed(flow, short.is_in_use))
+    sum_without(flows, at, flow => Int(flow.drawn))
+    sum_without(flows, at, flow => owed(flow, short.is_in_use))
+  }
+}
+
 // The hoods in use have both rounds before the idle ones have either, since no idle hood may draw
 // while one in use is short.
 pub fn share(capacity: LitersPerSecond, hoods: [Hood], controls: [HoodControls]) -> List<HoodFlow> {
   require controls.size == hoods.size
   claim follows_controls(result, hoods, controls)
   claim serves_in_use_first(result)
+  claim serves_minimums_first(result)
   claim serves_in_order(result)
   claim uses_capacity_well(result, capacity)
+  claim keeps_minimums(result, capacity)
 
   var flows = List.filled_by(hoods.size, i => HoodFlow {
     is_in_use: controls[i].is_in_use,
@@ -91,6 +133,12 @@ pub fn share(capacity: LitersPerSecond, hoods: [Hood], controls: [HoodControls])
   serve(edit flows, edit spare, :top_ups, is_in_use: true)
   serve(edit flows, edit spare, :minimums, is_in_use: false)
   serve(edit flows, edit spare, :top_ups, is_in_use: false)
+  prove every i, short in flows {
+    if short.drawn < short.minimum { capacity < flows.sum(flow => owed(flow, short.is_in_use)) }
+  } by {
+    draws_less_than_owed(flows, i)
+  }
+
   flows
 }
 

@@ -39,8 +39,10 @@ pub type Simulation {
   claim is_safe(@suite, @controls.settings)
   claim exhaust.follows_controls(@hoods, @suite.hoods, @controls.settings.hoods)
   claim exhaust.serves_in_use_first(@hoods)
+  claim exhaust.serves_minimums_first(@hoods)
   claim exhaust.serves_in_order(@hoods)
   claim exhaust.uses_capacity_well(@hoods, @failures.remaining(@controls.settings.exhaust_capacity))
+  claim exhaust.keeps_minimums(@hoods, @failures.remaining(@controls.settings.exhaust_capacity))
   claim (@latest_event?.number else 0) >= 0
   // Every alarm names an event, and so does every reversal at a protected doorway.
   claim every i, doorway in @suite.doorways {
