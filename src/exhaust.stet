@@ -104,8 +104,13 @@ proof fn draws_less_than_owed(flows: [HoodFlow], at: Int) {
 
   short = flows[at]
   if short.drawn < short.minimum {
+    // The other hoods together draw no more than they're owed.
     sum_le(flows.without(at), flow => Int(flow.drawn), flow => owed(flow, short.is_in_use))
+
+    // Adding this one to what is drawn...
     sum_without(flows, at, flow => Int(flow.drawn))
+
+    // ...adds less than it does to what is owed.
     sum_without(flows, at, flow => owed(flow, short.is_in_use))
   }
 }
