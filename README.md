@@ -185,7 +185,10 @@ Proved, for every suite and every series of writes:
   maximum if it's wide open. A write that leaves it stuck doesn't change that reading.
 - Each address in the tables above shows that part of the simulation, and no other can be read.
 - No idle hood gets any exhaust while a hood in use is short. Within each of those two groups, no
-  hood gets any while one that was described earlier is short.
+  hood gets more than its minimum while another is below its own, or while an earlier one is short.
+  And none gets any while an earlier one is below its minimum.
+- Every hood in use has its minimum, if the available capacity covers all of their minimums. Every
+  idle hood has its own, if it covers the idle ones' minimums on top of what the hoods in use need.
 - The hoods never draw more than the available capacity, and none is short while some is spare.
 - What a hood is said to need is the least that covers its minimum and its face velocity. Its alarm
   register is 1 exactly when it draws less than that.
