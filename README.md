@@ -160,50 +160,67 @@ leakage makes up the rest, as it does around a failed valve. Only steady states 
 
 ## What's proved and what's tested
 
-Proved, for every suite and every series of writes:
-- The simulation keeps the suite that it was given, with the same doorways protected.
-- Provided that the solver finishes, a write is accepted exactly when it's valid and allowed. It's
-  valid if each register exists and may hold its value. If it leaves the drill off, it's allowed if
-  the solver's answer is on scale, and has air flowing from clean to dirty at every protected
-  doorway. If it leaves the drill on, a setting has to meet the two conditions above, and a failure
-  only has to be on scale.
+The proofs hold for every suite and every series of writes, with three gaps that they all share:
+- They take the solver's pressures and flows as given. That those are right is only tested.
+- They say nothing about a request that panics, as one would if the solver didn't finish.
+- They cover decoding a request, carrying out a write, and working out one register. The server
+  around those is only tested.
+
+Proved of writes:
+- A write is accepted exactly when it's valid and allowed. It's valid if each register exists and may
+  hold its value.
+  - If it leaves the drill off, it's allowed if every reading is on scale, and air flows from clean to
+    dirty at every protected doorway.
+  - If it leaves the drill on, a setting has to meet the [two conditions](#failure-drills), and a
+    failure only has to be on scale.
 - An invalid write is called a bad address if any of its registers is missing, and otherwise a bad
   value.
 - A write that is refused leaves the simulation exactly as it was.
 - An accepted write sets the holding registers that it names, and no others. If it changes any, it's
-  the next event, whose six registers describe it as above.
-- Where a write makes a doorway's direction turn to 2, that doorway's six registers show that write's
-  event. No other doorway's six change.
-- A doorway's containment alarm is 1 exactly when it's protected and its direction isn't 1, and
-  register 3 counts those. A raised alarm always names an event. Its six registers take the event of
-  each write that raises it, and change at no other time.
-- No write that changes a setting raises an alarm, or starts a reversal at a protected doorway.
-- With the drill off, the solver's answer is the one for no failures, and every protected doorway's
-  direction is 1. A valid write that starts at 5000 with a 0 is never refused, and nor is one that
-  prepares a failure with the drill off.
-- A valve reads 3 exactly while a failure acts on it. Its supply then reads 0 if it's shut, and its
-  maximum if it's wide open. A write that leaves it stuck doesn't change that reading.
-- Each address in the tables above shows that part of the simulation, and no other can be read.
-- No idle hood gets any exhaust while a hood in use is short. Within each of those two groups, no
-  hood gets more than its minimum while another is below its own, or while an earlier one is short.
-  And none gets any while an earlier one is below its minimum.
+  the next event, and that event describes it.
+- No write changes the suite itself, such as which doorways are protected.
+- The pressures and flows are never left over from earlier settings or failures.
+
+Proved of doorways:
+- With the drill off, every protected doorway shows air flowing from clean to dirty.
+- No write that changes a setting raises a containment alarm, or starts a reversal at a protected
+  doorway.
+- A doorway's containment alarm is raised exactly when it's protected and its air is still or
+  reversed. Input register 3 counts those alarms.
+- A doorway names the event that started its latest reversal, and the one that last raised its
+  containment alarm. Nothing else changes those registers, and a raised containment alarm always names
+  an event.
+
+Proved of hoods:
+- A hood's need is the least flow that covers both its minimum and its face velocity. Its alarm is
+  raised exactly when it draws less than that.
+- The hoods never draw more than the available capacity, and none is short while some is spare.
+- No idle hood gets any exhaust while a hood in use is short.
+- Among the hoods in use, and among the idle ones, none gets more than its minimum while another is
+  below its own, or while an earlier one is short. None gets anything while an earlier one is below
+  its minimum.
 - Every hood in use has its minimum, if the available capacity covers all of their minimums. Every
   idle hood has its own, if it covers the idle ones' minimums on top of what the hoods in use need.
-- The hoods never draw more than the available capacity, and none is short while some is spare.
-- What a hood is said to need is the least that covers its minimum and its face velocity. Its alarm
-  register is 1 exactly when it draws less than that.
-- The solved pressures and flows are never out of date with the settings or the failures.
-- Every well-formed request for function 3, 4, 6 or 16 is decoded as it was sent, and no other is.
-  The rest are called a bad value, or an unknown function if they aren't for one of those four. A
-  write is confirmed only if it was accepted.
 
-Checked at the start and on every change:
-- The solved flow at each protected doorway is from clean to dirty with the drill off, and no worse
-  after a setting during a drill. It's proved that no write gets past these checks.
+Proved of drills:
+- A valid write that starts at 5000 and ends the drill is never refused. Nor is one that only prepares
+  failures while the drill is off.
+- With the drill off, no capacity is lost, no valve has failed, and the prepared failures make no
+  difference to any pressure or flow. That every general exhaust then runs, and every door is as it
+  was set, is only tested.
+- A valve reads 3 exactly while a failure acts on it. Its supply then reads 0 if it's shut, and its
+  maximum if it's wide open. While it's stuck, its supply reading doesn't change.
+
+Proved of requests:
+- Every well-formed request for function 3, 4, 6 or 16 is decoded as it was sent. Any other request
+  for one of those is called a bad value, and the rest an unknown function.
+- Each register shows what the tables above say, and no other address can be read.
+- A write is confirmed only if it was accepted.
+
+Checked at the start and on every change, since the solver isn't proved:
 - The air balances, or the solver doesn't answer.
-
-The proofs take the solver's readings as given, and say nothing about a request that panics, as one
-would if the solver didn't finish. The proofs about reading cover one register at a time.
+- The solver's answer obeys the rules for protected doorways. It's proved that no write gets past this
+  check.
 
 Only tested:
 - That the solver finishes, and that its pressures and flows are right. It's compared with cases
@@ -211,14 +228,15 @@ Only tested:
   doors or no working valve. On random suites whose answer is known, it has to come within 0.005 Pa
   and 0.005 L/s. A register can still be one step off where the true value is that close to halfway
   between two, and a valve that just holds its setpoint at its limit may show either state.
-- That the solver is given the right rooms and openings, that its answer becomes the right readings
-  and directions, and the settings at the start. Random writes to random suites are compared with a
-  plain model, which says how each has to end and what every register then holds. The model uses the
-  same solver, so the registers are also checked against the flow formula and the balance of air.
-- That a failed valve, a stopped exhaust and a forced door each reach the solver. The model has
-  drills too.
-- Reading the description, Modbus headers, gathering registers into a reply, the exceptions' numbers,
-  the log's reasons, timeouts, a full server, and clients that act at the same time.
+- That the solver is given the right setpoints, hood draws, doors and failures, and that its answer
+  becomes the right readings and directions. Random writes and drills on random suites are compared
+  with a plain model, which says how each has to end and what every register then holds. The model uses
+  the same solver, so the registers are also checked against the flow formula and the balance of air.
+- Reading the description, including which doorways it protects, and the settings at the start.
+- That a read is answered with the registers that it asked for, from the right table, and that an
+  accepted write is kept for later requests.
+- Modbus headers, the exceptions' numbers, the log's reasons, timeouts, a full server, and clients
+  that act at the same time.
 
 On the largest suite, a write takes about 12 ms, and the server about 16 MB. A setting during a drill
 is solved twice, so it takes twice as long. The slowest of 400,000 random suites took 0.4 s to solve,
