@@ -41,3 +41,42 @@ chemistry example.
 
 You have already settled three more, which were seen again. Closing a sash can be refused, a reversal
 can name a register that had no part in it, and a setting in a drill can make a reversed flow larger.
+
+## 2027-01-08, of commit 04712b6
+
+**No bug found.** This review looked where the one above didn't. The code is the same.
+
+### What was tried
+- **The solver, beyond rows.** With a port of it to C, I searched 1.8 million suites of 100 rooms, each
+  joined to the outside or to any of the next four, for the most rounds, the most work and the largest
+  error. The worst took 370 of the 500 rounds, or 259 on scale, and no pressure was 0.001 Pa off. The
+  built server took 0.13 s at most on the 14 that the searches ended with. It refused 5 as off scale.
+  The other 9 matched a 50-digit solution, within README.md's tolerance.
+- **Air that is exactly still.** In 549 suites of two mirrored halves, with large doors and pressures,
+  every doorway between the halves read as still.
+- **Connections** that half-close, close without waiting, pause at several points in a frame, follow
+  good frames with a bad header, or send the server its own replies. One that read nothing for 242,000
+  requests held nobody up, and lost no reply.
+- **A full server,** of clients that are silent, idle, polling, or sending a byte at a time.
+- **A long run.** Through 55,000 writes to the largest suite, from lasting and passing clients, the
+  server's memory stayed level.
+- **The log,** with 20,000 refusals in a row, with nobody reading it, and with newlines, escapes and
+  other scripts in a doorway's name. A name of 6 MB turns a refusal into a closed connection, and one
+  of 3 MB doesn't. No real suite has such a name, so I don't count it.
+- **Descriptions** with exponents, too many digits, quoted numbers, numbers that would wrap, escaped
+  names and missing fields. Also one read through a link or a pipe, or overwritten while in use.
+
+### For the owner to decide
+These are as README.md or NOTES.md says, but could hurt a user. Each starts a fresh server on the
+chemistry example. The five above still stand.
+1. **A hood can be left open with no exhaust, and the writes that would feed it refused.** Write
+   [0, 1, 1] to 3000, [0, 450, 450] to 2000, 810 to 0, then 600 to 2000. All are accepted, and the prep
+   hood draws 0 of its 450 L/s, with its alarm raised. Marking it in use (1 to 3000) and restoring the
+   fan (1200 to 0) both get exception 4, since they would reverse the store door.
+2. **A hood's alarm leaves no trace once it clears.** Write [1, 1, 1] to 3000, [300, 450, 450] to 2000,
+   1000 to 0, then 1200 to 0. The last hood was starved between those two writes, but no register
+   says so afterward. A client that polls slowly misses it, where a doorway's alarm keeps its event.
+3. **Sticking a valve where it stands can raise a containment alarm in a very tight room,** since it
+   sticks at its rounded reading. With the store door's `gap_cm2` at 2 and the store's `max_supply_lps`
+   at 200, write -150 to 1003, 1 to 6003, then 1 to 5000. The store's supply reads 80 throughout, yet it
+   goes from -15 Pa to -10 Pa, and its door's air is still.
