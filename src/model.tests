@@ -1,6 +1,6 @@
 // A slow, plain version of the simulation, written from README.md and NOTES.md. All that it shares
 // with the real one is `airflow.solve`, which airflow.tests checks against known answers.
-import ./airflow { Ducts, Opening }
+import ./airflow { Airflow, Ducts, Opening }
 import ./suite { Suite }
 
 pub type Outcome =
@@ -16,6 +16,7 @@ pub data Model {
   suite: Suite,
   holding: Map<Int, Int>,
   input: Map<Int, Int>,
+  air: Airflow = Airflow { rooms: [], flows: [] },  // This is before any rounding.
   stuck_supplies: Map<Int, Int> = Map(),
   event_count: Int = 0,
 }
@@ -112,6 +113,7 @@ fn Model.greatest_value(self, address: Int) -> Int {
 fn Model.settle(edit self) -> Outcome {
   @share_exhaust()
   air = airflow.solve(@ducts(), @openings())
+  @air = air
   for i, room in air.rooms {
     pressure = (room.pressure * 10).round().to_int(-32_768, 32_767) else return :off_scale
     put(edit @input, 1000 + i, [pressure])

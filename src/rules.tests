@@ -2,6 +2,7 @@
 // each one. It looks only at the registers, as building software would, and compares them all with
 // a plain model's.
 import random
+import ./airflow { Airflow }
 import ./fixtures { draw_number, draw_setpoint, draw_suite, example, suite_of }
 import ./holding_registers
 import ./input_registers
@@ -259,4 +260,66 @@ test "the rules hold in random suites that meet every outcome, reversals, alarms
   expect runs.count(run => run.state.reversal_causes.any(cause => cause is not none)) >= 10
   expect runs.count(run => run.state.alarm_causes.any(cause => cause is not none)) >= 10
   expect runs.count(run => run.state.hoods.any(hood => hood.is_in_use and hood.is_starved())) >= 10
+}
+
+// This is README.md's limit, in pascals and in liters a second.
+const tolerance = 0.005
+
+fn direction_code(flow: F64) -> Int {
+  if flow.abs() < 0.01 { 0 } else if flow > 0 { 1 } else { 2 }
+}
+
+// Each reading is one that this air could give, if it were off by no more than the tolerance.
+fn expect_shown(state: Simulation, air: Airflow) {
+  for i, room in air.rooms {
+    expect (F64(pressure_in(state, :room(i))) / 10 - room.pressure).abs() <= 0.05 + tolerance
+    expect (F64(input(state, 2000 + i)) - room.supply).abs() <= 0.5 + tolerance
+  }
+
+  for i, flow in air.flows {
+    expect (F64(input(state, 8000 + i)) - flow.abs()).abs() <= 0.5 + tolerance
+    expect [flow - tolerance, flow + tolerance].map(direction_code).has(input(state, 7000 + i))
+  }
+}
+
+// Makes some valves stick, and nothing else fail. During a drill they may have been shut or wide
+// open. Otherwise they're prepared, and stick as the drill starts.
+fn stick_some_valves(edit rng: random.Rng, edit state: Simulation) {
+  room_count = state.suite.rooms.size
+  share = [0.2, 0.6, 1.0][rng.below(3)]
+  valves = List<u16>.filled_by(room_count, i => {
+    if rng.chance(share) { 1 } else { u16(failure(state, 6000 + i)) }
+  })
+
+  holding_registers.write(edit state, 6000, valves)
+  if holding(state, 5000) == 0 {
+    holding_registers.write(edit state, 7000, List.filled(room_count, u16(0)))
+    holding_registers.write(edit state, 8000, List.filled(state.suite.doorways.size, u16(0)))
+    holding_registers.write(edit state, 5000, [1, 0])
+  }
+}
+
+// After each of some random writes, this sticks valves in a copy of the simulation.
+fn expect_sticking_moves_no_air(edit rng: random.Rng, suite: Suite) {
+  var model = Model.start(suite) else return
+  var state = Simulation(suite)
+  for _ in 0..30 {
+    (start, values) = draw_write(edit rng, suite, has_drills: true)
+    expect outcome_of(edit state, start, values) == model.write(start, values)
+
+    var stuck = copy state
+    for _ in 0..2 {
+      stick_some_valves(edit rng, edit stuck)
+      expect_shown(stuck, model.air)
+    }
+  }
+}
+
+test "a write that only makes valves stick moves no air, in any state of any suite" (seed: u64) {
+  var rng = random.new(seed)
+  expect_sticking_moves_no_air(edit rng, suite_of(example))
+  for _ in 0..10 {
+    drawn = draw_suite(edit rng)
+    expect_sticking_moves_no_air(edit rng, drawn)
+  }
 }
