@@ -33,6 +33,9 @@
     names the event that raised it.
 13. No hood gets more than its minimum while a hood in use is below its own. Nor does an idle hood
     while another idle one is.
+14. A write that only makes valves stick moves no air, so it raises no containment alarm and starts no
+    reversal, within the tolerance that README.md gives.
+15. While a valve is stuck, its supply doesn't change, and nor does its supply reading.
 
 ## Other rules
 - A hood is in use when its own register says so, wherever its sash is.

@@ -133,8 +133,14 @@ alter no setting's register, and ending the drill leaves them prepared.
 
 - The hoods share the remaining capacity, rounded down, as in any [shortage](#shortages).
 - A shut valve supplies 0, even below its minimum. A wide open one supplies its maximum.
-- A stuck valve supplies what its supply register showed just before the write that made the sticking
-  act. It keeps that until its failure register changes or the drill ends.
+- A stuck valve supplies what it really did just before the write that made the sticking act, fraction
+  and all, so its supply register shows the same whole number. It keeps that until its failure register
+  changes or the drill ends.
+
+A write that only makes valves stick moves no air. Every pressure, supply and flow stays as it was,
+within the solver's tolerance of 0.005 Pa and 0.005 L/s. So a reading can tip only where its true value
+is that close to the edge between two answers: halfway between two steps of its register, a flow of
+0.01 L/s for a direction or a containment alarm, or a working valve's limit for its state.
 
 A failure may stop or reverse the flow at a protected doorway, which raises that doorway's alarm. It's
 refused only if a reading would go off scale. In the example, the synthesis valve can't be shut with
@@ -209,7 +215,8 @@ Proved of drills:
   difference to any pressure or flow. That every general exhaust then runs, and every door is as it
   was set, is only tested.
 - A valve reads 3 exactly while a failure acts on it. Its supply then reads 0 if it's shut, and its
-  maximum if it's wide open. While it's stuck, its supply reading doesn't change.
+  maximum if it's wide open. As it sticks and while it's stuck, its supply doesn't change by any
+  fraction, and nor does its supply reading. That the air around it stays as it was is only tested.
 
 Proved of requests:
 - Every well-formed request for function 3, 4, 6 or 16 is decoded as it was sent. Any other request
@@ -232,6 +239,8 @@ Only tested:
   becomes the right readings and directions. Random writes and drills on random suites are compared
   with a plain model, which says how each has to end and what every register then holds. The model uses
   the same solver, so the registers are also checked against the flow formula and the balance of air.
+- That a write which only makes valves stick moves no air. Valves are made to stick in random states of
+  random suites, and the readings are compared with the unrounded air from before.
 - Reading the description, including which doorways it protects, and the settings at the start.
 - That a read is answered with the registers that it asked for, from the right table, and that an
   accepted write is kept for later requests.

@@ -1,5 +1,5 @@
 // A failure drill. Each list is in the order of the suite's own.
-import ./suite { LitersPerSecond, Suite }
+import ./suite { ExactSupply, LitersPerSecond, Suite }
 
 pub type Percent = Int where 0 <= it <= 100
 
@@ -34,7 +34,7 @@ pub fn Drill.initial(suite: Suite) -> Drill {
 // What the failures that are acting do to the suite.
 pub data Failures {
   capacity_lost: Percent,
-  fixed_supplies: List<LitersPerSecond?>,  // This is none where the valve works.
+  fixed_supplies: List<ExactSupply?>,  // This is none where the valve works.
   is_exhaust_stopped: List<Bool>,
   is_door_forced: List<Bool>,
 }
@@ -51,7 +51,7 @@ pub spec fn Failures.follow(self, drill: Drill, suite: Suite) -> Bool {
         :working => supply is none
         :stuck => supply is not none
         :shut => supply == 0
-        :wide_open => supply == suite.rooms[i].max_supply
+        :wide_open => supply == F64(suite.rooms[i].max_supply)
       }
     }
 }
@@ -59,24 +59,24 @@ pub spec fn Failures.follow(self, drill: Drill, suite: Suite) -> Bool {
 pub fn no_failures(suite: Suite) -> Failures {
   Failures {
     capacity_lost: 0,
-    fixed_supplies: List<LitersPerSecond?>.filled(suite.rooms.size, none),
+    fixed_supplies: List<ExactSupply?>.filled(suite.rooms.size, none),
     is_exhaust_stopped: List.filled(suite.rooms.size, false),
     is_door_forced: List.filled(suite.doorways.size, false),
   }
 }
 
-// `supplies` are those shown before this write. A valve that was stuck already shows the supply
-// that it stuck at, so it keeps that.
-pub fn Drill.failures(self, suite: Suite, supplies: [LitersPerSecond]) -> Failures {
+// `supplies` are what the valves gave before this write. One that was stuck already gives the
+// supply that it stuck at, so it keeps that.
+pub fn Drill.failures(self, suite: Suite, supplies: [ExactSupply]) -> Failures {
   if not @is_on { return no_failures(suite) }
 
   Failures {
     capacity_lost: @capacity_lost,
-    fixed_supplies: List<LitersPerSecond?>.filled_by(@valves.size, i => match @valves[i] {
+    fixed_supplies: List<ExactSupply?>.filled_by(@valves.size, i => match @valves[i] {
       :working => none
       :stuck => supplies[i]
       :shut => 0
-      :wide_open => suite.rooms[i].max_supply
+      :wide_open => F64(suite.rooms[i].max_supply)
     }),
     is_exhaust_stopped: @is_exhaust_stopped,
     is_door_forced: @is_door_forced,

@@ -4,7 +4,7 @@ import ./controls { Controls }
 import ./modbus { Exception }
 import ./readings { Direction }
 import ./simulation { Event, Simulation }
-import ./suite { Suite }
+import ./suite { ExactSupply, Suite }
 
 const event_size = 6
 
@@ -63,7 +63,7 @@ spec fn register(state: Simulation, address: Int) -> Int? {
     }
     10..=15 => event_word(state.latest_event, address - 10)
     1_000..=1_999 => Int((try state.rooms.get(index)).pressure).floor_mod(65_536)
-    2_000..=2_999 => Int((try state.rooms.get(index)).supply)
+    2_000..=2_999 => (try state.rooms.get(index)).supply.round().to_int()
     3_000..=3_999 => match (try state.rooms.get(index)).valve {
       :holding => 0
       :fully_open => 1
@@ -189,7 +189,7 @@ pub fn value_at(state: Simulation, address: Size) -> u16 fails Exception {
     :capacity => state.available_capacity()
     :latest_event => event_registers(state.latest_event)[index]
     :room_pressure => u16.wrap(state.rooms[index].pressure)
-    :room_supply => state.rooms[index].supply
+    :room_supply => rounded(state.rooms[index].supply)
     :room_valve => valve_code(state.rooms[index].valve)
     :hood_needed => state.hoods[index].needed
     :hood_drawn => state.hoods[index].drawn
@@ -204,6 +204,14 @@ pub fn value_at(state: Simulation, address: Size) -> u16 fails Exception {
 }
 
 fn counts(suite: Suite) -> [Size; 3] { [suite.rooms.size, suite.hoods.size, suite.doorways.size] }
+
+fn rounded(supply: ExactSupply) -> u16 {
+  claim every whole: u16 {
+    if supply == F64(whole) { result == whole }
+  }
+
+  u16(supply.round().to_int() else panic("a supply is a number"))
+}
 
 fn event_registers(event: Event?) -> [u16; event_size] {
   Event { number, change } = event else return [0; event_size]

@@ -17,7 +17,7 @@ pub data Model {
   holding: Map<Int, Int>,
   input: Map<Int, Int>,
   air: Airflow = Airflow { rooms: [], flows: [] },  // This is before any rounding.
-  stuck_supplies: Map<Int, Int> = Map(),
+  stuck_supplies: Map<Int, F64> = Map(),
   event_count: Int = 0,
 }
 
@@ -56,7 +56,7 @@ pub fn Model.write(edit self, start: Int, values: [u16]) -> Outcome {
   first = changed.first() else return :accepted
   for i in 0..@suite.rooms.size {
     if next.failure(6000 + i) == 1 and @failure(6000 + i) != 1 {
-      next.stuck_supplies[2000 + i] = @reading(2000 + i)
+      next.stuck_supplies[2000 + i] = @air.rooms[i].supply
     }
   }
 
@@ -183,17 +183,17 @@ fn Model.ducts(self) -> List<Ducts> {
       if hood.room == index { exhaust += @reading(5000 + i) }
     }
 
-    supplies: List<Int> = match @failure(6000 + index) {
-      0 => [room.min_supply, room.max_supply]
+    supplies: List<F64> = match @failure(6000 + index) {
+      0 => [F64(room.min_supply), F64(room.max_supply)]
       1 => [@stuck_supplies.get(2000 + index) else panic("it never stuck")]
       2 => [0]
-      else => [room.max_supply]
+      else => [F64(room.max_supply)]
     }
 
     Ducts {
       setpoint: F64(i16.wrap(@setting(1000 + index))) / 10,
-      min_supply: F64(supplies[0]),
-      max_supply: F64(supplies[supplies.size - 1]),
+      min_supply: supplies[0],
+      max_supply: supplies[supplies.size - 1],
       exhaust: F64(exhaust),
     }
   })

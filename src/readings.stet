@@ -3,7 +3,7 @@ import ./airflow { Ducts, Opening, RoomAir, Valve }
 import ./controls { Settings }
 import ./drill { Failures }
 import ./exhaust { HoodFlow }
-import ./suite { Decipascals, LitersPerSecond, Suite }
+import ./suite { Decipascals, ExactSupply, LitersPerSecond, Suite }
 
 // A flow of fewer liters a second than this has no direction. The solver's error is smaller still.
 const still_limit = 0.01
@@ -12,8 +12,8 @@ pub type Direction = still | clean_to_dirty | reversed
 
 pub data RoomReading {
   pressure: Decipascals,
-  supply: LitersPerSecond,
-  valve: Valve?,  // This is none while a failure keeps the controller from moving it.
+  supply: ExactSupply,  // A valve may stick at this, so only its register rounds it.
+  valve: Valve?,        // This is none while a failure keeps the controller from moving it.
 }
 
 pub data DoorwayReading { direction: Direction, flow: LitersPerSecond }
@@ -23,7 +23,7 @@ pub data Readings { rooms: List<RoomReading>, doorways: List<DoorwayReading> }
 pub spec fn show_failures(rooms: [RoomReading], failures: Failures) -> Bool {
   rooms.size <= failures.fixed_supplies.size and every i, room in rooms {
     if failures.fixed_supplies[i] is some(supply) {
-      room.valve is none and room.supply == supply
+      room.valve is none and identical(room.supply, supply)
     } else {
       room.valve is not none
     }
@@ -57,8 +57,8 @@ pub fn measure(
 fn ducts(suite: Suite, settings: Settings, failures: Failures, hoods: [HoodFlow]) -> List<Ducts> {
   var rooms = List.filled_by(suite.rooms.size, i => Ducts {
     setpoint: F64(settings.setpoints[i]) / 10,
-    min_supply: F64(failures.fixed_supplies[i] else suite.rooms[i].min_supply),
-    max_supply: F64(failures.fixed_supplies[i] else suite.rooms[i].max_supply),
+    min_supply: failures.fixed_supplies[i] else F64(suite.rooms[i].min_supply),
+    max_supply: failures.fixed_supplies[i] else F64(suite.rooms[i].max_supply),
     exhaust: if failures.is_exhaust_stopped[i] { 0 } else { F64(suite.rooms[i].general_exhaust) },
   })
 
@@ -79,10 +79,10 @@ fn openings(suite: Suite, settings: Settings, failures: Failures) -> List<Openin
   })
 }
 
-fn measure_room(air: RoomAir, fixed_supply: LitersPerSecond?) -> RoomReading? {
+fn measure_room(air: RoomAir, fixed_supply: ExactSupply?) -> RoomReading? {
   RoomReading {
     pressure: try Decipascals.of(try nearest(air.pressure * 10)),
-    supply: fixed_supply else LitersPerSecond(try nearest(air.supply)),
+    supply: fixed_supply else ExactSupply(air.supply),
     valve: if fixed_supply is none { air.valve } else { none },
   }
 }

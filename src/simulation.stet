@@ -185,10 +185,10 @@ pub fn Simulation.apply(edit self, take controls: Controls, change: Change) {
     }
   }
 
-  // A stuck valve's supply stays as it was, whether or not this event made it stick.
+  // A stuck valve's supply stays exactly as it was, whether or not this event made it stick.
   claim if succeeds and controls.drill.is_on {
     every i, room in @rooms {
-      if controls.drill.valves[i] == :stuck { room.supply == (old @rooms)[i].supply }
+      if controls.drill.valves[i] == :stuck { identical(room.supply, (old @rooms)[i].supply) }
     }
   }
 

@@ -8,6 +8,7 @@ pub const max_rooms = 100
 pub const max_items = 1_000
 
 pub type LitersPerSecond = u16
+pub type ExactSupply = F64 where 0 <= it <= 65_535  // Liters a second, fraction and all.
 pub type Decipascals = i16  // Tenths of a pascal, relative to the air outside the suite.
 
 // These ranges are several times any real hood's, and keep its exhaust within one register.

@@ -112,6 +112,21 @@ def check_shortage():
     assert client.write(2000 + idle, [0] * MAX_WRITE)
 
 
+def check_sticking():
+    client = Client()
+
+    def air():
+        return ([client.read_input(start, ROOMS) for start in (1000, 2000)]
+                + [client.read_input(start, DOORWAYS) for start in (7000, 8000, 9000)])
+
+    before = air()
+    assert client.write(6000, [STUCK, 0] * (ROOMS // 2)) and client.write(5000, [1])
+    assert air() == before
+    assert client.write(6000, [STUCK] * ROOMS)
+    assert air() == before and client.read_input(3000, ROOMS) == [3] * ROOMS
+    assert client.write(5000, [0])
+
+
 def check_drill():
     client = Client()
     assert client.write(0, [CAPACITY]) and client.write(2000, [400] * MAX_WRITE)
@@ -151,6 +166,7 @@ with subprocess.Popen(command, stdout=subprocess.PIPE) as server:
         assert server.stdout.readline().startswith(b"listening on"), "the server didn't start"
         check_server()
         check_shortage()
+        check_sticking()
         check_drill()
     finally:
         server.terminate()
