@@ -169,6 +169,17 @@ test "a refusal tells apart doorways that share a name" with scenarios {
   })
 }
 
+test "a refusal at a doorway with a very long name is answered and logged" with scenarios {
+  long_named = example.replace("store door", "x".repeat(5_000_000))
+  scenarios.run(main, settings: arguments, files: [("suite.json", long_named)], () => {
+    expect_refused(2000, [600], "air would flow backward at the protected doorway 4")
+    expect_refused(1003, [-100], "air would stand still at the protected doorway 4")
+    expect write(5000, [1, 100]) is none
+    expect_refused(2000, [600], "only with the drill off")
+    expect input(10, 6) == [0, 1, 5000, 0, 1, 2]
+  })
+}
+
 test "a sash, a hood's use and the capacity can each be refused" with scenarios {
   with_server(() => {
     expect_refused(2000, [600], "store door")
