@@ -3,7 +3,7 @@ import ./controls { Controls, Settings }
 import ./drill { Drill, Failures, no_failures }
 import ./exhaust { HoodFlow }
 import ./readings { Direction, DoorwayReading, Readings, RoomReading }
-import ./suite { Doorway, LitersPerSecond, Suite }
+import ./suite { Doorway, LitersPerSecond, Name, Suite }
 
 // What a write changed: its first register that got a new value, and how many did in all.
 pub data Change { address: u16, previous: u16, value: u16, register_count: u16 }
@@ -109,8 +109,8 @@ fn predict(suite: Suite, settings: Settings, failures: Failures) -> Readings? {
 }
 
 pub type Refusal =
-  | reverses(doorway: Size, name: Text)
-  | stops(doorway: Size, name: Text)
+  | reverses(doorway: Size, name: Name)
+  | stops(doorway: Size, name: Name)
   | off_scale
   | only_with_drill_off(Refusal)
 
