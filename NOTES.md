@@ -13,7 +13,8 @@
 ## Rules that must always hold
 1. With the drill off, air at every protected doorway flows from the clean side to the dirty side,
    and every pressure and flow is what the settings alone give.
-2. A write that is refused leaves every register as it was.
+2. A write that is refused is answered with its exception, however long the suite's names are. It
+   leaves the connection open, and every register as it was.
 3. No idle hood gets any exhaust while a hood in use is short of it.
 4. The hoods never draw more than the available capacity, and none is short while some is spare.
 5. A hood that gets less than it needs raises its own alarm, even if it has its minimum, and no other

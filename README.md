@@ -103,7 +103,8 @@ how many registers it changed. All six are 0 if there has been no such event.
 
 **Exceptions** are 1 for an unknown function, 2 for an address that isn't listed above, 3 for a bad
 value or count, and 4 for a refused write. The server's log gives the reason for each refusal, with
-the number and name of the doorway if one is at fault.
+the number and name of the doorway if one is at fault. A name may be of any length, and the log shows
+its first 1,000 bytes.
 
 **The scale** is -3276.8 to 3276.7 Pa for a room, and up to 65,535 L/s for a doorway. Any write that
 would put a reading outside it is refused, even a failure.
@@ -246,6 +247,8 @@ Only tested:
   accepted write is kept for later requests.
 - Modbus headers, the exceptions' numbers, the log's reasons, timeouts, a full server, and clients
   that act at the same time.
+- That a request stays within its connection's memory, even in the largest suite or with names of
+  millions of letters.
 
 On the largest suite, a write takes about 12 ms, and the server about 16 MB. A setting during a drill
 is solved twice, so it takes twice as long. The slowest of 400,000 random suites took 0.4 s to solve,

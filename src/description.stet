@@ -2,8 +2,8 @@
 import graph
 import json { Json }
 import ./suite {
-  Decipascals, Doorway, FaceVelocity, GapArea, Hood, HoodWidth, LitersPerSecond, Room, SashHeight,
-  Space, Suite, max_items, max_rooms,
+  Decipascals, Doorway, FaceVelocity, GapArea, Hood, HoodWidth, LitersPerSecond, Name, Room,
+  SashHeight, Space, Suite, max_items, max_name_bytes, max_rooms,
 }
 
 const outside_name = "outside"
@@ -91,7 +91,7 @@ pub fn Description.to_suite(self) -> Suite fails Mistake {
 fn to_room(entry: RoomEntry) -> Room fails Mistake {
   if entry.min_supply_lps > entry.max_supply_lps { fail Mistake.empty_supply_range(entry.name) }
   Room {
-    name: entry.name,
+    name: shortened(entry.name),
     initial_setpoint: Decipascals(entry.setpoint_pa.units),
     min_supply: entry.min_supply_lps,
     max_supply: entry.max_supply_lps,
@@ -102,7 +102,7 @@ fn to_room(entry: RoomEntry) -> Room fails Mistake {
 fn Description.to_doorway(self, entry: DoorwayEntry) -> Doorway fails Mistake {
   if entry.clean == entry.dirty { fail Mistake.same_sides(entry.name) }
   Doorway {
-    name: entry.name,
+    name: shortened(entry.name),
     clean: @space_named(entry.clean),
     dirty: @space_named(entry.dirty),
     gap_cm2: entry.gap_cm2,
@@ -113,7 +113,7 @@ fn Description.to_doorway(self, entry: DoorwayEntry) -> Doorway fails Mistake {
 
 fn Description.to_hood(self, entry: HoodEntry) -> Hood fails Mistake {
   Hood {
-    name: entry.name,
+    name: shortened(entry.name),
     room: @room_named(entry.room),
     width_mm: entry.width_mm,
     max_sash_mm: entry.max_sash_mm,
@@ -121,6 +121,9 @@ fn Description.to_hood(self, entry: HoodEntry) -> Hood fails Mistake {
     min_exhaust: entry.min_exhaust_lps,
   }
 }
+
+// A description's names may be of any length. Rooms are told apart and looked up by the whole name.
+fn shortened(name: Str) -> Name { name.first_bytes(max_name_bytes) }
 
 fn Description.space_named(self, name: Str) -> Space fails Mistake {
   if name == outside_name { :outside } else { :room(@room_named(name)) }

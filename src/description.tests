@@ -11,6 +11,15 @@ test "names become positions, and pascals become tenths" {
   expect described.hoods.map(hood => hood.room) == [1, 2, 2]
 }
 
+test "rooms are told apart by their whole names, however long" {
+  shared_start = each("x", "€").repeat(2_000)
+  described = suite_of(
+    example.replace(`"prep"`, "\"{shared_start}1\"").replace(`"synthesis"`, "\"{shared_start}2\"")
+  )
+  expect described.hoods.map(hood => hood.room) == [1, 2, 2]
+  expect described.doorways[3].clean == :room(1) and described.doorways[3].dirty == :room(2)
+}
+
 fn name_of(space: Space, rooms: [Room]) -> Text {
   if space is :room(room) { rooms[room].name } else { "outside" }
 }

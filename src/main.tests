@@ -180,6 +180,15 @@ test "a refusal at a doorway with a very long name is answered and logged" with 
   })
 }
 
+test "the log shows a name's first 1,000 bytes, and marks one that has more" with scenarios {
+  shown = "x".repeat(1_000)
+  (rest, mark) = each(("", ""), ("x", "..."), ("😀".repeat(100), "..."))
+  long_named = example.replace("store door", shown + rest)
+  scenarios.run(main, settings: arguments, files: [("suite.json", long_named)], () => {
+    expect_refused(2000, [600], "doorway 4, \"{shown}{mark}\"")
+  })
+}
+
 test "a sash, a hood's use and the capacity can each be refused" with scenarios {
   with_server(() => {
     expect_refused(2000, [600], "store door")

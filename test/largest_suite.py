@@ -33,6 +33,8 @@ def describe_suite():
              face_velocity_mps=0.5, min_exhaust_lps=20)
         for i in range(HOODS)
     ]
+    # The first doorway is the one that refusals name, and no connection has the memory to copy this.
+    doorways[0]["name"] = hoods[0]["name"] = "x" * 5_000_000
     return dict(exhaust_capacity_lps=CAPACITY, rooms=rooms, doorways=doorways, hoods=hoods)
 
 
