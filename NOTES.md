@@ -1,21 +1,14 @@
 # Notes
 
 ## Open questions
-- **Should an idle hood get its minimum while a hood in use is short?** Today it doesn't. The ticket
-  "Minimum exhaust first in a shortage" gives every hood its minimum before any is topped up. But
-  SPEC.md says that hoods in use are served before idle ones, which is rule 3, and the ticket neither
-  names that rule nor has a case that breaks it. So rule 3 stands: the hoods in use have both rounds,
-  and then the idle ones do. That differs from the ticket only where the ticket would break rule 3.
-  In its case 4, at a capacity of 405, the hoods draw [0, 0, 405], where its words give
-  [60, 70, 275]. The cost is that an idle hood can be left with no flow, and its alarm raised, though
-  the fan could cover every minimum. If you want it the other way, SPEC.md and rule 3 have to change.
+None.
 
 ## Rules that must always hold
 1. With the drill off, air at every protected doorway flows from the clean side to the dirty side,
    and every pressure and flow is what the settings alone give.
 2. A write that is refused is answered with its exception, however long the suite's names are. It
    leaves the connection open, and every register as it was.
-3. No idle hood gets any exhaust while a hood in use is short of it.
+3. No idle hood gets any exhaust, not even its minimum, while a hood in use is short of it.
 4. The hoods never draw more than the available capacity, and none is short while some is spare.
 5. A hood that gets less than it needs raises its own alarm, even if it has its minimum, and no other
    hood's.

@@ -675,7 +675,7 @@ test "idle hoods share what the one in use leaves, minimums first" with scenario
   })
 }
 
-// This is rule 3, and the open question in NOTES.md.
+// This is rule 3 in NOTES.md.
 test "an idle hood doesn't get its minimum at the cost of a hood in use" with scenarios {
   with_server(() => {
     use_only_the_last_hood()
