@@ -5,8 +5,8 @@ import ./fixtures { example }
 
 const arguments: [Str] = ["--listen", "127.0.0.1:8090", "--suite", "suite.json"]
 
-fn with_server(scenario: fn()) {
-  scenarios.run(main, settings: arguments, files: [("suite.json", example)], scenario)
+fn with_server(described: [u8] = example, scene: fn()) {
+  scenarios.run(main, settings: arguments, files: [("suite.json", described)], scene)
 }
 
 fn frame(pdu: [u8]) -> List<u8> { concat([[0, 7, 0, 0, 0, u8(pdu.size + 1), 1], pdu]) }
@@ -163,7 +163,7 @@ test "a setpoint that would reverse or stop a protected flow changes no register
 
 test "a refusal tells apart doorways that share a name" with scenarios {
   alike = example.replace("prep door", "door").replace("store door", "door")
-  scenarios.run(main, settings: arguments, files: [("suite.json", alike)], () => {
+  with_server(alike, () => {
     expect_refused(1001, [-24], `doorway 1, door`)
     expect_refused(2000, [600], `doorway 4, door`)
   })
@@ -171,7 +171,7 @@ test "a refusal tells apart doorways that share a name" with scenarios {
 
 test "a refusal at a doorway with a very long name is answered and logged" with scenarios {
   long_named = example.replace("store door", "x".repeat(5_000_000))
-  scenarios.run(main, settings: arguments, files: [("suite.json", long_named)], () => {
+  with_server(long_named, () => {
     expect_refused(2000, [600], "air would flow backward at the protected doorway 4")
     expect_refused(1003, [-100], "air would stand still at the protected doorway 4")
     expect write(5000, [1, 100]) is none
@@ -184,9 +184,7 @@ test "the log shows a name's first 1,000 bytes, and marks one that has more" wit
   shown = "x".repeat(1_000)
   (rest, mark) = each(("", ""), ("x", "..."), ("😀".repeat(100), "..."))
   long_named = example.replace("store door", shown + rest)
-  scenarios.run(main, settings: arguments, files: [("suite.json", long_named)], () => {
-    expect_refused(2000, [600], "doorway 4, \"{shown}{mark}\"")
-  })
+  with_server(long_named, () => { expect_refused(2000, [600], "doorway 4, \"{shown}{mark}\"") })
 }
 
 test "a sash, a hood's use and the capacity can each be refused" with scenarios {
@@ -365,9 +363,9 @@ test "a shutdown doesn't wait for an idle client" with scenarios {
   })
 }
 
-fn expect_no_start(described: [u8], message: Str) {
+fn expect_no_start(described: [u8], message: Str, environment: Str = "") {
   scenarios.run(main, autostart: false, files: [("suite.json", described)], () => {
-    result = scenarios.run_command(arguments.join(" "))
+    result = scenarios.run_command("{environment} {arguments.join(" ")}")
     expect result.exit_code == 2 and result.stderr.contains(message)
   })
 }
@@ -383,15 +381,12 @@ test "a misspelled field can't leave a doorway unprotected" with scenarios {
 test "a misspelled field is a mistake, even where Stet's programs are told only to warn"
     with scenarios {
   misspelled = example.replace("protected", "protectd")
-  scenarios.run(main, autostart: false, files: [("suite.json", misspelled)], () => {
-    result = scenarios.run_command("STET_UNKNOWN_KEYS=warn {arguments.join(" ")}")
-    expect result.exit_code == 2 and result.stderr.contains("protectd")
-  })
+  expect_no_start(misspelled, "protectd", environment: "STET_UNKNOWN_KEYS=warn")
 }
 
 test "a setting whose pressure no register could hold is refused" with scenarios {
   tight = example.replace(`"gap_cm2": 200`, `"gap_cm2": 1`)
-  scenarios.run(main, settings: arguments, files: [("suite.json", tight)], () => {
+  with_server(tight, () => {
     since = checkpoint()
     expect write(1001, [-32_767, -32_768, -32_768]) is none
     expect write(2000, [600]) == 4 and holding(2000) == [0]
@@ -405,7 +400,7 @@ test "a tight room shows the pressure that the formula gives" with scenarios {
     `"min_supply_lps": 0, "max_supply_lps": 0, "general_exhaust_lps": 4 }],`,
     `"doorways": [{ "name": "crack", "clean": "outside", "dirty": "vault", "gap_cm2": 1 }] }`,
   ])
-  scenarios.run(main, settings: arguments, files: [("suite.json", vault)], () => {
+  with_server(vault, () => {
     expect input(1000) == [-23_394]  // The square of 4 / 0.0827 is 2339.4.
     expect write(1000, [-23_380]) is none and input(1000) == [-23_394]
   })
@@ -421,7 +416,7 @@ test "a safe setting is accepted with hundreds of large doors open" with scenari
     door.repeat(492),
     `{ "name": "entrance", "clean": "outside", "dirty": "hall", "gap_cm2": 100 }] }`,
   ])
-  scenarios.run(main, settings: arguments, files: [("suite.json", hangar)], () => {
+  with_server(hangar, () => {
     for first in 0..492 by 123 { expect write(4000 + first, List.filled(123, 1)) is none }
     expect write(1000, [-49]) is none and input(1000, 2) == [-49, -49]
     expect input(2000, 2) == [482, 0]  // The other 18.3 L/s comes in at the entrance.
@@ -492,7 +487,7 @@ test "a tight room keeps its pressure when its valve sticks, in each drill" with
   tight_store = example
     .replace(`"gap_cm2": 100,`, `"gap_cm2": 2,`)
     .replace(`"max_supply_lps": 100,`, `"max_supply_lps": 200,`)
-  scenarios.run(main, settings: arguments, files: [("suite.json", tight_store)], () => {
+  with_server(tight_store, () => {
     expect write(1003, [-150]) is none and write(6003, [1]) is none and write(5000, [1]) is none
     expect input(1003) == [-150] and input(2003) == [80] and input(3003) == [3]
     expect input(7004) == [1] and input(9004) == [0] and input(3) == [0]
