@@ -1,64 +1,16 @@
 // These tests run the real main on a simulated network and clock, with the example suite.
 import tasks
-import server/scenarios { checkpoint, send_sigterm, wait, write_bytes }
+import server/scenarios { checkpoint, send_sigterm }
 import ./fixtures { example }
+import ./scenes/client {
+  drill_registers, every_reading, every_register, expect_refused, hatch_cause, holding, input,
+  write,
+}
 
 const arguments: [Str] = ["--listen", "127.0.0.1:8090", "--suite", "suite.json"]
 
-fn with_server(described: [u8] = example, scene: fn()) {
+pub fn with_server(described: [u8] = example, scene: fn()) {
   scenarios.run(main, settings: arguments, files: [("suite.json", described)], scene)
-}
-
-fn frame(pdu: [u8]) -> List<u8> { concat([[0, 7, 0, 0, 0, u8(pdu.size + 1), 1], pdu]) }
-
-fn pdu_of(function: u8, words: [Int]) -> List<u8> {
-  var pdu: List<u8> = [function]
-  for word in words { pdu.put_be16(u16.wrap(word)) }
-  pdu
-}
-
-// Sends a PDU on the named connection, and returns the PDU that answers it.
-fn ask(pdu: [u8], client: Str = "a") -> List<u8> {
-  reply = write_bytes(client, frame(pdu), 1s).bytes()
-  expect reply == frame(reply[7..])
-  reply[7..]
-}
-
-// Reads registers as signed numbers.
-fn read_words(function: u8, start: Int, count: Size) -> List<Int> {
-  reply = ask(pdu_of(function, [start, count]))
-  expect reply[..2] == [function, u8(2 * count)] and reply.size == 2 + 2 * count
-  List.filled_by(count, i => Int(i16.wrap(reply.be16(2 + 2 * i) else panic("a short reply"))))
-}
-
-fn holding(start: Int, count: Size = 1) -> List<Int> { read_words(3, start, count) }
-
-fn input(start: Int, count: Size = 1) -> List<Int> { read_words(4, start, count) }
-
-// Writes one register by function 6, or several by function 16. Returns the exception code, if any.
-fn write(start: Int, values: [Int], client: Str = "a") -> u8? {
-  request = if values is [value] {
-    pdu_of(6, [start, value])
-  } else {
-    pdu_of(16, [start, values.size]) + pdu_of(u8(2 * values.size), values)
-  }
-
-  reply = ask(request, client)
-  if reply is [function, code] and function == (request[0] | 0x80) { return code }
-  expect reply == request[..5]
-  none
-}
-
-test "what one client writes, another reads back" with scenarios {
-  with_server(() => {
-    expect holding(1000, 4) == [-25, -100, -200, -300]
-    expect write(0, [1100], "b") is none and holding(0) == [1100]
-    expect write(1002, [-210, -310], "b") is none and holding(1000, 4) == [-25, -100, -210, -310]
-    expect write(2001, [600], "b") is none and holding(2000, 3) == [0, 600, 0]
-    expect write(3001, [1, 1], "b") is none and holding(3000, 3) == [0, 1, 1]
-    expect write(4000, [1], "b") is none and holding(4000, 5) == [1, 0, 0, 0, 0]
-    expect write(2001, [601]) == 3 and write(2003, [0]) == 2
-  })
 }
 
 test "when capacity runs short, idle hoods are starved first and raise their alarms"
@@ -105,47 +57,6 @@ test "an open door lets its two sides even out" with scenarios {
     expect input(1000, 4) == [0, -100, -200, -300] and input(3000, 4) == [2, 0, 0, 0]
     expect input(8000, 3) == [126, 52, 74] and input(7000) == [1]
   })
-}
-
-fn drill_registers() -> List<Int> {
-  holding(5000, 2) + holding(6000, 4) + holding(7000, 4) + holding(8000, 5)
-}
-
-fn every_register() -> List<Int> {
-  [
-    holding(0),
-    holding(1000, 4),
-    holding(2000, 3),
-    holding(3000, 3),
-    holding(4000, 5),
-    drill_registers(),
-    input(10, 6),
-    every_reading(),
-  ].flat_map(values => values)
-}
-
-fn every_reading() -> List<Int> {
-  [
-    input(0, 5),
-    input(1000, 4),
-    input(2000, 4),
-    input(3000, 4),
-    input(4000, 3),
-    input(5000, 3),
-    input(6000, 3),
-    input(7000, 5),
-    input(8000, 5),
-    input(9000, 5),
-    input(10_000, 30),
-    input(20_000, 30),
-  ].flat_map(values => values)
-}
-
-fn expect_refused(start: Int, values: [Int], reason: Str) {
-  before = every_register()
-  since = checkpoint()
-  expect write(start, values) == 4 and since.was_logged(reason)
-  expect every_register() == before
 }
 
 test "a setpoint that would reverse or stop a protected flow changes no register" with scenarios {
@@ -237,8 +148,6 @@ test "of two settings that are only safe apart, one is refused" with scenarios {
   })
 }
 
-fn hatch_cause() -> List<Int> { input(10_018, 6) }
-
 test "a reversal names the event that started it, until another one starts" with scenarios {
   with_server(() => {
     expect write(2000, [300]) is none and hatch_cause() == [0, 0, 0, 0, 0, 0]
@@ -258,86 +167,6 @@ test "a reversal names the event that started it, until another one starts" with
 test "a write that changes nothing isn't an event" with scenarios {
   with_server(() => {
     expect write(2000, [0, 0, 0]) is none and input(10, 6) == [0, 0, 0, 0, 0, 0]
-  })
-}
-
-test "a bad request gets an exception, and the connection carries on" with scenarios {
-  with_server(() => {
-    expect ask(pdu_of(1, [0, 1])) == [0x81, 1]
-    expect ask(pdu_of(3, [0, 2])) == [0x83, 2]
-    expect ask(pdu_of(3, [65_535, 125])) == [0x83, 2]
-    expect ask([3]) == [0x83, 3]
-    expect holding(0) == [1200]
-  })
-}
-
-test "a write that runs past its block is a bad address, whatever its values" with scenarios {
-  with_server(() => {
-    expect write(2002, [600, 0]) == 2
-    expect write(2002, [601, 0]) == 2
-  })
-}
-
-test "frames may arrive in pieces, or several at once" with scenarios {
-  with_server(() => {
-    request = frame(pdu_of(3, [0, 1]))
-    reply = frame([3, 2, 0x04, 0xb0])
-    for cut in 1..request.size {
-      expect write_bytes("a", request[..cut], 1s).bytes().is_empty()
-      expect write_bytes("a", request[cut..] + request, 1s).bytes() == reply + reply
-    }
-  })
-}
-
-test "a header that isn't Modbus closes the connection" with scenarios {
-  with_server(() => {
-    reply = write_bytes("a", [0, 7, 0, 9, 0, 6, 1, 3, 0, 0, 0, 1], 1s)
-    expect reply.bytes().is_empty() and reply.is_closed()
-  })
-}
-
-test "a client may pause between frames, but not inside one" with scenarios {
-  with_server(() => {
-    expect holding(0) == [1200]
-    wait(14m)
-    expect holding(0) == [1200]
-    expect write_bytes("a", [0, 7, 0], 11s).is_closed()
-  })
-}
-
-test "a client that is silent for 15 minutes is disconnected" with scenarios {
-  with_server(() => {
-    expect holding(0) == [1200]
-    wait(15m)
-    expect write_bytes("a", [], 5s).is_closed()
-  })
-}
-
-// This is the server with room for only two clients.
-fn serve_two_clients() -> u8 {
-  state = Simulation(fixtures.suite_of(example)) catch _ { panic("the example starts") }
-  with Shared = shared_state.new(state) {
-    has_listened = listener.serve(
-      "127.0.0.1",
-      8090,
-      listener.Options { ..talk.options, max_connections: 2 },
-      _ => {},
-      connection => talk.handle_connection(edit connection),
-      (_, _) => {},
-    )
-    if has_listened { 0 } else { 1 }
-  }
-}
-
-test "a full server closes an idle connection for a new client, but not a busy one" with scenarios {
-  scenarios.run(serve_two_clients, () => {
-    expect write(0, [1100], "busy") is none and write(0, [1101], "idle") is none
-    expect write_bytes("early", frame(pdu_of(6, [0, 1102])), 1s).is_closed()
-
-    wait(10s)
-    expect ask(pdu_of(3, [0, 1]), "busy") == [3] + pdu_of(2, [1101])
-    expect write(0, [1103], "late") is none and write(0, [1104], "busy") is none
-    expect write_bytes("idle", [], 1s).is_closed()
   })
 }
 
