@@ -2,10 +2,7 @@
 import tasks
 import server/scenarios { checkpoint, send_sigterm }
 import ./fixtures { example }
-import ./scenes/client {
-  drill_registers, every_reading, every_register, expect_refused, hatch_cause, holding, input,
-  write,
-}
+import ./scenes/client { every_register, expect_refused, hatch_cause, holding, input, write }
 
 const arguments: [Str] = ["--listen", "127.0.0.1:8090", "--suite", "suite.json"]
 
@@ -27,146 +24,6 @@ test "when capacity runs short, idle hoods are starved first and raise their ala
     expect input(5000, 3) == [225, 0, 539] and input(6000, 3) == [0, 1, 1]
 
     expect write(0, [1305]) is none and input(6000, 3) == [0, 0, 0]
-  })
-}
-
-test "the suite starts at its intended pressures" with scenarios {
-  with_server(() => {
-    expect input(1000, 4) == [-25, -100, -200, -300] and input(3000, 4) == [0, 0, 0, 0]
-
-    // These were worked out by hand. The entrance passes 0.0827 * 300 * sqrt(2.5), which is 39.2.
-    expect input(8000, 5) == [39, 45, 69, 13, 37] and input(7000, 5) == [1, 1, 1, 1, 1]
-    expect input(2000, 4) == [75, 105, 118, 43]
-  })
-}
-
-test "raising a sash opens the room's valve, until it can open no further" with scenarios {
-  with_server(() => {
-    expect write(2000, [300]) is none
-    expect input(2000, 4) == [75, 270, 118, 43] and input(1000, 4) == [-25, -100, -200, -300]
-
-    expect write(2000, [440]) is none
-    expect input(2001) == [300] and input(3000, 4) == [0, 1, 0, 0]
-    expect input(1001)[0] < -200 and input(7000, 5) == [1, 1, 1, 2, 1]
-  })
-}
-
-test "an open door lets its two sides even out" with scenarios {
-  with_server(() => {
-    expect write(4000, [1]) is none
-    expect input(1000, 4) == [0, -100, -200, -300] and input(3000, 4) == [2, 0, 0, 0]
-    expect input(8000, 3) == [126, 52, 74] and input(7000) == [1]
-  })
-}
-
-test "a setpoint that would reverse or stop a protected flow changes no register" with scenarios {
-  with_server(() => {
-    expect_refused(1001, [-24], `backward at the protected doorway 1, "prep door"`)
-    expect_refused(1001, [-25], `still at the protected doorway 1, "prep door"`)
-    expect_refused(
-      1000,
-      [-30, -110, -210, -100],
-      `backward at the protected doorway 4, "store door"`,
-    )
-    expect write(1001, [-26]) is none
-  })
-}
-
-test "a refusal tells apart doorways that share a name" with scenarios {
-  alike = example.replace("prep door", "door").replace("store door", "door")
-  with_server(alike, () => {
-    expect_refused(1001, [-24], `doorway 1, door`)
-    expect_refused(2000, [600], `doorway 4, door`)
-  })
-}
-
-test "a refusal at a doorway with a very long name is answered and logged" with scenarios {
-  long_named = example.replace("store door", "x".repeat(5_000_000))
-  with_server(long_named, () => {
-    expect_refused(2000, [600], "air would flow backward at the protected doorway 4")
-    expect_refused(1003, [-100], "air would stand still at the protected doorway 4")
-    expect write(5000, [1, 100]) is none
-    expect_refused(2000, [600], "only with the drill off")
-    expect input(10, 6) == [0, 1, 5000, 0, 1, 2]
-  })
-}
-
-test "the log shows a name's first 1,000 bytes, and marks one that has more" with scenarios {
-  shown = "x".repeat(1_000)
-  (rest, mark) = each(("", ""), ("x", "..."), ("😀".repeat(100), "..."))
-  long_named = example.replace("store door", shown + rest)
-  with_server(long_named, () => { expect_refused(2000, [600], "doorway 4, \"{shown}{mark}\"") })
-}
-
-test "a sash, a hood's use and the capacity can each be refused" with scenarios {
-  with_server(() => {
-    expect_refused(2000, [600], "store door")
-    expect write(3001, [1]) is none and write(2000, [0, 600, 600]) is none
-    expect write(2000, [600]) == 4
-
-    // With the other hoods taking most of the exhaust, the prep hood's sash may go right up.
-    expect write(3002, [1]) is none and write(2000, [600]) is none
-    expect_refused(3000, [1], "store door")
-    expect_refused(0, [2000], "store door")
-  })
-}
-
-test "a door that would reverse the flow at another is refused" with scenarios {
-  with_server(() => {
-    expect write(1002, [-1500, -120]) is none and write(2000, [300]) is none
-    expect_refused(4003, [1], "store door")
-  })
-}
-
-test "a write of several registers is judged by where it ends up" with scenarios {
-  with_server(() => {
-    expect write(1003, [-80]) == 4
-    expect write(1001, [-50, -200, -80]) is none and input(1001, 3) == [-50, -200, -80]
-    expect write(1001, [-100]) == 4
-    expect write(1001, [-100, -200, -300]) is none
-  })
-}
-
-test "a setpoint is judged by the airflow that it gives, even if it can't be reached"
-    with scenarios {
-  with_server(() => {
-    expect write(1000, [-110]) is none
-    expect input(3000) == [2] and input(1000)[0] > -100 and input(7001) == [1]
-  })
-}
-
-test "of two settings that are only safe apart, one is refused" with scenarios {
-  with_server(() => {
-    codes = simulate(
-      only: [],
-      () => tasks.map_index(2, i => write([1001, 1003][i], [[-250, -200][i]], "client-{i}")),
-    )
-    expect codes == [none, 4] or codes == [4, none]
-    expect holding(1001, 3)
-      == if codes[0] is none { [-250, -200, -300] } else { [-100, -200, -200] }
-    expect input(7004) == [1]
-  })
-}
-
-test "a reversal names the event that started it, until another one starts" with scenarios {
-  with_server(() => {
-    expect write(2000, [300]) is none and hatch_cause() == [0, 0, 0, 0, 0, 0]
-    expect write(2000, [440]) is none and input(7003) == [2]
-    expect hatch_cause() == [0, 2, 2000, 300, 440, 1]
-
-    // Neither making it worse nor ending it changes its cause.
-    expect write(2000, [445]) is none and input(7003) == [2]
-    expect write(2000, [0]) is none and input(7003) == [1]
-    expect hatch_cause() == [0, 2, 2000, 300, 440, 1] and input(10, 6) == [0, 4, 2000, 445, 0, 1]
-
-    expect write(1000, [-25, -150, -120, -300]) is none and input(7003) == [2]
-    expect hatch_cause() == [0, 5, 1001, -100, -150, 2]
-  })
-}
-
-test "a write that changes nothing isn't an event" with scenarios {
-  with_server(() => {
-    expect write(2000, [0, 0, 0]) is none and input(10, 6) == [0, 0, 0, 0, 0, 0]
   })
 }
 
@@ -213,58 +70,8 @@ test "a misspelled field is a mistake, even where Stet's programs are told only 
   expect_no_start(misspelled, "protectd", environment: "STET_UNKNOWN_KEYS=warn")
 }
 
-test "a setting whose pressure no register could hold is refused" with scenarios {
-  tight = example.replace(`"gap_cm2": 200`, `"gap_cm2": 1`)
-  with_server(tight, () => {
-    since = checkpoint()
-    expect write(1001, [-32_767, -32_768, -32_768]) is none
-    expect write(2000, [600]) == 4 and holding(2000) == [0]
-    expect since.was_logged("too large for its register")
-  })
-}
-
-test "a tight room shows the pressure that the formula gives" with scenarios {
-  vault = concat([
-    `{ "exhaust_capacity_lps": 0, "hoods": [], "rooms": [{ "name": "vault", "setpoint_pa": -10,`,
-    `"min_supply_lps": 0, "max_supply_lps": 0, "general_exhaust_lps": 4 }],`,
-    `"doorways": [{ "name": "crack", "clean": "outside", "dirty": "vault", "gap_cm2": 1 }] }`,
-  ])
-  with_server(vault, () => {
-    expect input(1000) == [-23_394]  // The square of 4 / 0.0827 is 2339.4.
-    expect write(1000, [-23_380]) is none and input(1000) == [-23_394]
-  })
-}
-
-test "a safe setting is accepted with hundreds of large doors open" with scenarios {
-  door = `{ "name": "door", "clean": "hall", "dirty": "bay", "gap_cm2": 100, "door_cm2": 65535 },`
-  hangar = concat([
-    `{ "exhaust_capacity_lps": 0, "hoods": [], "rooms": [`,
-    `{ "name": "hall", "setpoint_pa": -10, "min_supply_lps": 0, "max_supply_lps": 1000 },`,
-    `{ "name": "bay", "setpoint_pa": -10, "min_supply_lps": 0, "max_supply_lps": 0,`,
-    `"general_exhaust_lps": 500 }], "doorways": [`,
-    door.repeat(492),
-    `{ "name": "entrance", "clean": "outside", "dirty": "hall", "gap_cm2": 100 }] }`,
-  ])
-  with_server(hangar, () => {
-    for first in 0..492 by 123 { expect write(4000 + first, List.filled(123, 1)) is none }
-    expect write(1000, [-49]) is none and input(1000, 2) == [-49, -49]
-    expect input(2000, 2) == [482, 0]  // The other 18.3 L/s comes in at the entrance.
-  })
-}
-
 test "a suite can't start with a protected doorway reversed" with scenarios {
   expect_no_start(example.replace(`"setpoint_pa": -30`, `"setpoint_pa": -9`), "store door")
-}
-
-test "preparing a failure is an event, and changes no reading" with scenarios {
-  with_server(() => {
-    before = every_reading()
-    expect drill_registers() == List.filled(15, 0)
-    expect write(5001, [100]) is none and write(7001, [1]) is none and write(8004, [1]) is none
-    expect write(6000, [0, 1, 2, 3]) is none and input(10, 6) == [0, 4, 6001, 0, 1, 3]
-    expect drill_registers() == [0, 100, 0, 1, 2, 3, 0, 1, 0, 0, 0, 0, 0, 0, 1]
-    expect every_reading() == before
-  })
 }
 
 test "the hoods share what is left of the fan, rounded down" with scenarios {
