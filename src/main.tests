@@ -2,7 +2,7 @@
 // the real main on a simulated network and clock.
 import server/scenarios { checkpoint, send_sigterm }
 import ./fixtures { example }
-import ./scenes/client { every_register, holding, input, write }
+import ./scenes/client { ask, every_register, holding, input, pdu_of, write }
 
 const arguments: [Str] = ["--listen", "127.0.0.1:8090", "--suite", "suite.json"]
 
@@ -14,6 +14,14 @@ fn expect_no_start(described: [u8], message: Str, environment: Str = "") {
   scenarios.run(main, autostart: false, files: [("suite.json", described)], () => {
     result = scenarios.run_command("{environment} {arguments.join(" ")}")
     expect result.exit_code == 2 and result.stderr.contains(message)
+  })
+}
+
+test "a suite may be empty" with scenarios {
+  with_server(`{ "exhaust_capacity_lps": 999, "rooms": [], "doorways": [], "hoods": [] }`, () => {
+    expect input(0, 5) == [0, 0, 0, 0, 999]
+    expect ask(pdu_of(4, [1000, 1])) == [0x84, 2] and write(6000, [1]) == 2
+    expect write(5000, [1, 50]) is none and input(4) == [499]
   })
 }
 
@@ -33,6 +41,25 @@ test "a misspelled field is a mistake, even where Stet's programs are told only 
 
 test "a suite can't start with a protected doorway reversed" with scenarios {
   expect_no_start(example.replace(`"setpoint_pa": -30`, `"setpoint_pa": -9`), "store door")
+}
+
+test "a suite can't start with a reading off its scale" with scenarios {
+  overdrawn = example.replace(`"general_exhaust_lps": 80`, `"general_exhaust_lps": 1000`)
+  expect_no_start(overdrawn, "too large for its register")
+}
+
+test "a description file that doesn't exist is named" with scenarios {
+  scenarios.run(main, autostart: false, () => {
+    result = scenarios.run_command(arguments.join(" "))
+    expect result.exit_code == 2 and result.stderr.contains("suite.json")
+  })
+}
+
+test "a second server can't start on a port that is in use" with scenarios {
+  with_server(() => {
+    expect scenarios.run_command(arguments.join(" ")).exit_code == 1
+    expect holding(0) == [1200]
+  })
 }
 
 test "a restart forgets every setting, failure and event" with scenarios {

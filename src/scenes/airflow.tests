@@ -1,5 +1,6 @@
 // The pressures, supplies and flows that the settings give.
 import server/scenarios
+import ../fixtures { example }
 import ../main { with_server }
 import ./client { input, write }
 
@@ -29,6 +30,16 @@ test "an open door lets its two sides even out" with scenarios {
     expect write(4000, [1]) is none
     expect input(1000, 4) == [0, -100, -200, -300] and input(3000, 4) == [2, 0, 0, 0]
     expect input(8000, 3) == [126, 52, 74] and input(7000) == [1]
+  })
+}
+
+test "a flow that is too small to read still has a direction" with scenarios {
+  tight_store = example
+    .replace(`"gap_cm2": 100,`, `"gap_cm2": 1,`)
+    .replace(`"max_supply_lps": 100,`, `"max_supply_lps": 200,`)
+  with_server(tight_store, () => {
+    expect write(1003, [-101]) is none
+    expect input(7004) == [1] and input(8004) == [0] and input(9004) == [0]
   })
 }
 

@@ -40,6 +40,15 @@ test "only a failure may reverse still air, and the alarm keeps its first cause"
   })
 }
 
+test "a containment alarm that is raised again names the newer event" with scenarios {
+  with_server(() => {
+    expect write(5000, [1]) is none and write(7003, [1]) is none and write(7003, [0]) is none
+    expect input(9004) == [0] and input(20_024, 6) == [0, 2, 7003, 0, 1, 1]
+    expect write(7003, [1]) is none
+    expect input(9004) == [1] and input(20_024, 6) == [0, 4, 7003, 0, 1, 1]
+  })
+}
+
 test "a door can be forced where it couldn't be opened, until the drill ends" with scenarios {
   with_server(() => {
     expect write(2001, [600, 600]) is none and write(5000, [1]) is none

@@ -20,6 +20,15 @@ test "preparing a failure is an event, and changes no reading" with scenarios {
   })
 }
 
+test "a setting that a failure hides is still an event" with scenarios {
+  with_server(() => {
+    expect write(5000, [1]) is none and write(8000, [1]) is none
+    expect write(4000, [1]) is none and write(4000, [0]) is none
+    expect input(10, 6) == [0, 4, 4000, 1, 0, 1] and input(8000, 5) == [126, 52, 74, 13, 37]
+    expect write(8000, [0]) is none and input(8000, 5) == [39, 45, 69, 13, 37]
+  })
+}
+
 test "a reversal names the event that started it, until another one starts" with scenarios {
   with_server(() => {
     expect write(2000, [300]) is none and hatch_cause() == [0, 0, 0, 0, 0, 0]
@@ -33,5 +42,13 @@ test "a reversal names the event that started it, until another one starts" with
 
     expect write(1000, [-25, -150, -120, -300]) is none and input(7003) == [2]
     expect hatch_cause() == [0, 5, 1001, -100, -150, 2]
+  })
+}
+
+test "a reversal names the whole write by its first register" with scenarios {
+  with_server(() => {
+    // The corridor's setpoint, at 1000, has no part in reversing the hatch.
+    expect write(1000, [-30, -150, -120]) is none and input(7003) == [2]
+    expect hatch_cause() == [0, 1, 1000, -25, -30, 3]
   })
 }

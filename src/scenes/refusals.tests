@@ -78,6 +78,13 @@ test "of two settings that are only safe apart, one is refused" with scenarios {
   })
 }
 
+test "when several doorways are at fault, the log names the first" with scenarios {
+  with_server(() => {
+    expect_refused(1001, [100, 100, 150], `backward at the protected doorway 1, "prep door"`)
+    expect_refused(1002, [100, -50], `backward at the protected doorway 2, "synthesis door"`)
+  })
+}
+
 test "a refusal tells apart doorways that share a name" with scenarios {
   alike = example.replace("prep door", "door").replace("store door", "door")
   with_server(alike, () => {
