@@ -171,7 +171,7 @@ pub fn write(edit state: Simulation, start: u16, values: [u16]) {
   }
 
   // That event is shown at each doorway that the write reverses, and at no other. So it is with
-  // alarms.
+  // containment alarms.
   claim input_registers.shows_causes(old state, state, watched: 7_000, value: 2, causes: 10_000)
   claim input_registers.shows_causes(old state, state, watched: 9_000, value: 1, causes: 20_000)
 
@@ -186,9 +186,11 @@ pub fn write(edit state: Simulation, start: u16, values: [u16]) {
     succeeds
   }
 
-  // No setting raises an alarm or reverses a protected doorway, whatever else its write changes.
+  // No setting raises a containment alarm or reverses a protected doorway, whatever else its write
+  // changes.
   claim if start + values.size <= 5_000 or state.controls.settings != old state.controls.settings {
-    input_registers.shows_no_new_breach(old state, state)
+    input_registers.shows_no_new_containment_alarm(old state, state)
+      and input_registers.shows_no_new_protected_reversal(old state, state)
   }
 
   claim input_registers.keeps_stuck_supplies(old state, state)

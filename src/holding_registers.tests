@@ -31,11 +31,12 @@ fn with_most_doorways() -> Simulation {
   Simulation(suite_of(example.replace(`"doorways": [`, `"doorways": [` + crack.repeat(995))))
 }
 
-test "a write that runs from unchanged doors into the drill may raise an alarm" {
+test "a write that runs from unchanged doors into the drill may raise a containment alarm" {
   var state = with_most_doorways()
   write(edit state, 7003, [1])
   write(edit state, 4998, [0, 0, 1])
-  expect state.has_alarm(999) and state.alarm_causes[999]?.change.address == 5000
+  expect state.has_containment_alarm(999)
+    and state.containment_alarm_causes[999]?.change.address == 5000
 }
 
 test "a write that changes a door and starts the drill is judged as a setting" {
@@ -47,7 +48,7 @@ test "a write that changes a door and starts the drill is judged as a setting" {
 
   write(edit state, 7003, [0])
   write(edit state, 4999, [1, 1, 10])
-  expect state.available_capacity() == 1080 and state.alarm_count() == 0
+  expect state.available_capacity() == 1080 and state.containment_alarm_count() == 0
 }
 
 test "ending the drill in the same write doesn't let an unsafe door open" {
@@ -58,8 +59,8 @@ test "ending the drill in the same write doesn't let an unsafe door open" {
   write(edit state, 5000, [1])
   before = state
   expect write(edit state, 4998, [1, 0, 0]) fails Refusal.reverses(999, _)
-  expect state == before and state.has_alarm(999)
+  expect state == before and state.has_containment_alarm(999)
 
   write(edit state, 4999, [1, 0])
-  expect state.alarm_count() == 0
+  expect state.containment_alarm_count() == 0
 }

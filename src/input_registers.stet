@@ -8,33 +8,33 @@ import ./suite { ExactSupply, Suite }
 
 const event_size = 6
 
-table Block         | start: Int {
-  counts            | 0
-  alarm_count       | 3
-  capacity          | 4
-  latest_event      | 10
-  room_pressure     | 1_000
-  room_supply       | 2_000
-  room_valve        | 3_000
-  hood_needed       | 4_000
-  hood_drawn        | 5_000
-  hood_alarm        | 6_000
-  doorway_direction | 7_000
-  doorway_flow      | 8_000
-  doorway_alarm     | 9_000
-  reversal_cause    | 10_000
-  alarm_cause       | 20_000
+table Block               | start: Int {
+  counts                  | 0
+  containment_alarm_count | 3
+  capacity                | 4
+  latest_event            | 10
+  room_pressure           | 1_000
+  room_supply             | 2_000
+  room_valve              | 3_000
+  hood_needed             | 4_000
+  hood_drawn              | 5_000
+  hood_alarm              | 6_000
+  doorway_direction       | 7_000
+  doorway_flow            | 8_000
+  containment_alarm       | 9_000
+  reversal_cause          | 10_000
+  containment_alarm_cause | 20_000
 }
 
 fn Block.size(self, suite: Suite) -> Size {
   match self {
     :counts => counts(suite).size
-    :alarm_count | :capacity => 1
+    :containment_alarm_count | :capacity => 1
     :latest_event => event_size
     :room_pressure | :room_supply | :room_valve => suite.rooms.size
     :hood_needed | :hood_drawn | :hood_alarm => suite.hoods.size
-    :doorway_direction | :doorway_flow | :doorway_alarm => suite.doorways.size
-    :reversal_cause | :alarm_cause => event_size * suite.doorways.size
+    :doorway_direction | :doorway_flow | :containment_alarm => suite.doorways.size
+    :reversal_cause | :containment_alarm_cause => event_size * suite.doorways.size
   }
 }
 
@@ -56,7 +56,7 @@ spec fn register(state: Simulation, address: Int) -> Int? {
     0 => state.suite.rooms.size
     1 => state.suite.hoods.size
     2 => state.suite.doorways.size
-    3 => range_list(0, state.doorways.size).count(i => is_breached(state, i))
+    3 => range_list(0, state.doorways.size).count(i => is_containment_alarm_due(state, i))
     4 => {
       percent_left = if drill.is_on { 100 - drill.capacity_lost } else { 100 }
       (percent_left * settings.exhaust_capacity).floor_div(100)
@@ -82,20 +82,22 @@ spec fn register(state: Simulation, address: Int) -> Int? {
       :reversed => 2
     }
     8_000..=8_999 => Int((try state.doorways.get(index)).flow)
-    9_000..=9_999 if index < state.doorways.size => if is_breached(state, index) { 1 } else { 0 }
+    9_000..=9_999 if index < state.doorways.size => {
+      if is_containment_alarm_due(state, index) { 1 } else { 0 }
+    }
     10_000..=15_999 => {
       offset = address - 10_000
       event_word(try state.reversal_causes.get(offset / 6), offset % 6)
     }
     20_000..=25_999 => {
       offset = address - 20_000
-      event_word(try state.alarm_causes.get(offset / 6), offset % 6)
+      event_word(try state.containment_alarm_causes.get(offset / 6), offset % 6)
     }
     else => none
   }
 }
 
-spec fn is_breached(state: Simulation, doorway: Int) -> Bool {
+spec fn is_containment_alarm_due(state: Simulation, doorway: Int) -> Bool {
   0 <= doorway < state.doorways.size
     and state.suite.doorways[doorway].is_protected
     and state.doorways[doorway].direction is :still | :reversed
@@ -134,13 +136,15 @@ pub spec fn shows_causes(
   }
 }
 
-// No alarm has been raised, and no protected doorway has begun to read as reversed.
-pub spec fn shows_no_new_breach(before: Simulation, after: Simulation) -> Bool {
+pub spec fn shows_no_new_containment_alarm(before: Simulation, after: Simulation) -> Bool {
+  every i in 0..before.suite.doorways.size {
+    register(after, 9_000 + i) == 0 or register(before, 9_000 + i) == 1
+  }
+}
+
+pub spec fn shows_no_new_protected_reversal(before: Simulation, after: Simulation) -> Bool {
   every i, doorway in before.suite.doorways {
-    (register(after, 9_000 + i) == 0 or register(before, 9_000 + i) == 1)
-      and if doorway.is_protected and register(after, 7_000 + i) == 2 {
-        register(before, 7_000 + i) == 2
-      }
+    if doorway.is_protected and register(after, 7_000 + i) == 2 { register(before, 7_000 + i) == 2 }
   }
 }
 
@@ -185,7 +189,7 @@ pub fn value_at(state: Simulation, address: Size) -> u16 fails Exception {
   (block, index) = locate(state.suite, address)
   match block {
     :counts => u16(counts(state.suite)[index])
-    :alarm_count => u16(state.alarm_count())
+    :containment_alarm_count => u16(state.containment_alarm_count())
     :capacity => state.available_capacity()
     :latest_event => event_registers(state.latest_event)[index]
     :room_pressure => u16.wrap(state.rooms[index].pressure)
@@ -196,10 +200,11 @@ pub fn value_at(state: Simulation, address: Size) -> u16 fails Exception {
     :hood_alarm => modbus.from_flag(state.hoods[index].is_starved())
     :doorway_direction => direction_code(state.doorways[index].direction)
     :doorway_flow => state.doorways[index].flow
-    :doorway_alarm => modbus.from_flag(state.has_alarm(index))
+    :containment_alarm => modbus.from_flag(state.has_containment_alarm(index))
     :reversal_cause =>
       event_registers(state.reversal_causes[index / event_size])[index % event_size]
-    :alarm_cause => event_registers(state.alarm_causes[index / event_size])[index % event_size]
+    :containment_alarm_cause =>
+      event_registers(state.containment_alarm_causes[index / event_size])[index % event_size]
   }
 }
 

@@ -131,13 +131,13 @@ fn Model.settle(edit self) -> Outcome {
     @input[8000 + i] = flow.abs().round().to_int(0, 65_535) else return :off_scale
   }
 
-  alarms = List<Int>.filled_by(air.flows.size, i => {
+  containment_alarms = List<Int>.filled_by(air.flows.size, i => {
     if @suite.doorways[i].is_protected and air.flows[i] < 0.01 { 1 } else { 0 }
   })
 
-  put(edit @input, 9000, alarms)
-  @input[3] = alarms.sum()
-  if @setting(5000) == 0 and alarms.has(1) { :unsafe_flow } else { :accepted }
+  put(edit @input, 9000, containment_alarms)
+  @input[3] = containment_alarms.sum()
+  if @setting(5000) == 0 and containment_alarms.has(1) { :unsafe_flow } else { :accepted }
 }
 
 fn Model.share_exhaust(edit self) {

@@ -118,8 +118,9 @@ fn expect_causes_right(before: Simulation, after: Simulation) {
   }
 }
 
-// Only a failure raises an alarm or reverses a protected doorway, and an alarm names its event.
-fn expect_alarms_right(before: Simulation, after: Simulation, is_setting: Bool) {
+// Only a failure raises a containment alarm or reverses a protected doorway, and that alarm names
+// its event.
+fn expect_containment_alarms_right(before: Simulation, after: Simulation, is_setting: Bool) {
   for i, doorway in after.suite.doorways {
     is_raised = input(after, 9000 + i) == 1
     expect is_raised == (doorway.is_protected and input(after, 7000 + i) != 1)
@@ -220,7 +221,7 @@ fn write_at_random(
     for i, value in values { expect holding_registers.value_at(state, start + i) == value }
     expect_rules_kept(state)
     expect_causes_right(before, state)
-    expect_alarms_right(before, state, is_setting: start < 5000)
+    expect_containment_alarms_right(before, state, is_setting: start < 5000)
   }
 
   expect outcome_of(edit state, 5000, [0]) == :accepted and model.write(5000, [0]) == :accepted
@@ -258,7 +259,7 @@ test "the rules hold in random suites that meet every outcome, reversals, alarms
 
   for outcome in Outcome.all { expect runs.count(run => run.outcomes.has(outcome)) >= 10 }
   expect runs.count(run => run.state.reversal_causes.any(cause => cause is not none)) >= 10
-  expect runs.count(run => run.state.alarm_causes.any(cause => cause is not none)) >= 10
+  expect runs.count(run => run.state.containment_alarm_causes.any(cause => cause is not none)) >= 10
   expect runs.count(run => run.state.hoods.any(hood => hood.is_in_use and hood.is_starved())) >= 10
 }
 

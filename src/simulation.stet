@@ -23,11 +23,11 @@ pub type Simulation {
   // that a caller who polls slowly still learns of it.
   pub readonly reversal_causes: List<Event?>,
   // The event that last raised each doorway's containment alarm, which is kept in the same way.
-  pub readonly alarm_causes: List<Event?>,
+  pub readonly containment_alarm_causes: List<Event?>,
 }
   claim @controls.fits(@suite)
   claim @rooms.size == @suite.rooms.size and @doorways.size == @suite.doorways.size
-  claim @reversal_causes.size == @doorways.size and @alarm_causes.size == @doorways.size
+  claim @reversal_causes.size == @doorways.size and @containment_alarm_causes.size == @doorways.size
   claim readings.measure(@suite, @controls.settings, @failures, @hoods)
     == Readings { rooms: @rooms, doorways: @doorways }
   claim readings.show_failures(@rooms, @failures)
@@ -44,10 +44,10 @@ pub type Simulation {
   claim exhaust.uses_capacity_well(@hoods, @failures.remaining(@controls.settings.exhaust_capacity))
   claim exhaust.keeps_minimums(@hoods, @failures.remaining(@controls.settings.exhaust_capacity))
   claim (@latest_event?.number else 0) >= 0
-  // Every alarm names an event, and so does every reversal at a protected doorway.
+  // Every containment alarm names an event, and so does every reversal at a protected doorway.
   claim every i, doorway in @suite.doorways {
     if doorway.is_protected and @doorways[i].direction != :clean_to_dirty {
-      @alarm_causes[i] is some(event)
+      @containment_alarm_causes[i] is some(event)
         and 1 <= event.number <= (@latest_event?.number else 0)
         and (@doorways[i].direction == :still or @reversal_causes[i] is not none)
     }
@@ -134,7 +134,7 @@ pub fn Simulation.new(take suite: Suite) -> Simulation {
 
   claim if succeeds { result.latest_event is none }
   claim if succeeds {
-    every cause in result.reversal_causes + result.alarm_causes { cause is none }
+    every cause in result.reversal_causes + result.containment_alarm_causes { cause is none }
   }
 
   controls = Controls.initial(suite)
@@ -148,7 +148,7 @@ pub fn Simulation.new(take suite: Suite) -> Simulation {
     rooms,
     doorways,
     reversal_causes: no_causes,
-    alarm_causes: no_causes,
+    containment_alarm_causes: no_causes,
   }
 }
 
@@ -174,13 +174,13 @@ pub fn Simulation.apply(edit self, take controls: Controls, change: Change) {
     }
   }
 
-  // So it is with the alarms that it raised.
+  // So it is with the containment alarms that it raised.
   claim if succeeds {
-    every i, cause in @alarm_causes {
-      if @has_alarm(i) and not (old self).has_alarm(i) {
+    every i, cause in @containment_alarm_causes {
+      if @has_containment_alarm(i) and not (old self).has_containment_alarm(i) {
         cause == @latest_event
       } else {
-        cause == (old @alarm_causes)[i]
+        cause == (old @containment_alarm_causes)[i]
       }
     }
   }
@@ -211,9 +211,10 @@ pub fn Simulation.apply(edit self, take controls: Controls, change: Change) {
     }
   })
 
-  alarm_causes = List<Event?>.filled_by(@doorways.size, i => {
-    is_raised = raises_alarm(@suite.doorways[i], doorways[i]) and not @has_alarm(i)
-    if is_raised { latest_event } else { @alarm_causes[i] }
+  containment_alarm_causes = List<Event?>.filled_by(@doorways.size, i => {
+    is_raised =
+      raises_containment_alarm(@suite.doorways[i], doorways[i]) and not @has_containment_alarm(i)
+    if is_raised { latest_event } else { @containment_alarm_causes[i] }
   })
 
   self = Simulation {
@@ -225,7 +226,7 @@ pub fn Simulation.apply(edit self, take controls: Controls, change: Change) {
     doorways,
     latest_event,
     reversal_causes,
-    alarm_causes,
+    containment_alarm_causes,
   }
 }
 
@@ -235,20 +236,20 @@ pub fn Simulation.available_capacity(self) -> LitersPerSecond {
   @failures.remaining(@controls.settings.exhaust_capacity)
 }
 
-pub fn Simulation.has_alarm(self, doorway: Int) -> Bool {
-  raises_alarm(@suite.doorways[doorway], @doorways[doorway])
+pub fn Simulation.has_containment_alarm(self, doorway: Int) -> Bool {
+  raises_containment_alarm(@suite.doorways[doorway], @doorways[doorway])
 }
 
-pub fn Simulation.alarm_count(self) -> Int {
+pub fn Simulation.containment_alarm_count(self) -> Int {
   var count = 0
   for doorway in 0..@doorways.size {
-    if @has_alarm(doorway) { count += 1 }
+    if @has_containment_alarm(doorway) { count += 1 }
   }
 
   count
 }
 
-fn raises_alarm(doorway: Doorway, shown: DoorwayReading) -> Bool {
+fn raises_containment_alarm(doorway: Doorway, shown: DoorwayReading) -> Bool {
   doorway.is_protected and shown.direction != :clean_to_dirty
 }
 
