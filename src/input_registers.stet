@@ -56,33 +56,33 @@ spec fn register(state: Simulation, address: Int) -> Int? {
     0 => state.suite.rooms.size
     1 => state.suite.hoods.size
     2 => state.suite.doorways.size
-    3 => range_list(0, state.doorways.size).count(i => is_containment_alarm_due(state, i))
+    3 => range_list(0, state.readings.doorways.size).count(i => is_containment_alarm_due(state, i))
     4 => {
       percent_left = if drill.is_on { 100 - drill.capacity_lost } else { 100 }
       (percent_left * settings.exhaust_capacity).floor_div(100)
     }
     10..=15 => event_word(state.latest_event, address - 10)
-    1_000..=1_999 => Int((try state.rooms.get(index)).pressure).floor_mod(65_536)
-    2_000..=2_999 => (try state.rooms.get(index)).supply.round().to_int()
-    3_000..=3_999 => match (try state.rooms.get(index)).valve {
+    1_000..=1_999 => Int((try state.readings.rooms.get(index)).pressure).floor_mod(65_536)
+    2_000..=2_999 => (try state.readings.rooms.get(index)).supply.round().to_int()
+    3_000..=3_999 => match (try state.readings.rooms.get(index)).valve {
       :holding => 0
       :fully_open => 1
       :at_minimum => 2
       none => 3
     }
-    4_000..=4_999 => Int((try state.hoods.get(index)).needed)
-    5_000..=5_999 => Int((try state.hoods.get(index)).drawn)
+    4_000..=4_999 => Int((try state.readings.hoods.get(index)).needed)
+    5_000..=5_999 => Int((try state.readings.hoods.get(index)).drawn)
     6_000..=6_999 => {
-      flow = try state.hoods.get(index)
+      flow = try state.readings.hoods.get(index)
       if flow.drawn < flow.needed { 1 } else { 0 }
     }
-    7_000..=7_999 => match (try state.doorways.get(index)).direction {
+    7_000..=7_999 => match (try state.readings.doorways.get(index)).direction {
       :still => 0
       :clean_to_dirty => 1
       :reversed => 2
     }
-    8_000..=8_999 => Int((try state.doorways.get(index)).flow)
-    9_000..=9_999 if index < state.doorways.size => {
+    8_000..=8_999 => Int((try state.readings.doorways.get(index)).flow)
+    9_000..=9_999 if index < state.readings.doorways.size => {
       if is_containment_alarm_due(state, index) { 1 } else { 0 }
     }
     10_000..=15_999 => {
@@ -98,9 +98,9 @@ spec fn register(state: Simulation, address: Int) -> Int? {
 }
 
 spec fn is_containment_alarm_due(state: Simulation, doorway: Int) -> Bool {
-  0 <= doorway < state.doorways.size
+  0 <= doorway < state.readings.doorways.size
     and state.suite.doorways[doorway].is_protected
-    and state.doorways[doorway].direction is :still | :reversed
+    and state.readings.doorways[doorway].direction is :still | :reversed
 }
 
 spec fn event_word(event: Event?, word: Int) -> Int {
@@ -164,7 +164,7 @@ pub fn value_at(state: Simulation, address: Size) -> u16 fails Exception {
   }
 
   // A hood's alarm is raised exactly when that hood gets less than it needs.
-  claim every hood, flow in state.hoods {
+  claim every hood, flow in state.readings.hoods {
     if address == 6_000 + hood {
       succeeds and result == if flow.drawn < flow.needed { 1 } else { 0 }
     }
@@ -192,14 +192,14 @@ pub fn value_at(state: Simulation, address: Size) -> u16 fails Exception {
     :containment_alarm_count => u16(state.containment_alarm_count())
     :capacity => state.available_capacity()
     :latest_event => event_registers(state.latest_event)[index]
-    :room_pressure => u16.wrap(state.rooms[index].pressure)
-    :room_supply => rounded(state.rooms[index].supply)
-    :room_valve => valve_code(state.rooms[index].valve)
-    :hood_needed => state.hoods[index].needed
-    :hood_drawn => state.hoods[index].drawn
-    :hood_alarm => modbus.from_flag(state.hoods[index].is_starved())
-    :doorway_direction => direction_code(state.doorways[index].direction)
-    :doorway_flow => state.doorways[index].flow
+    :room_pressure => u16.wrap(state.readings.rooms[index].pressure)
+    :room_supply => rounded(state.readings.rooms[index].supply)
+    :room_valve => valve_code(state.readings.rooms[index].valve)
+    :hood_needed => state.readings.hoods[index].needed
+    :hood_drawn => state.readings.hoods[index].drawn
+    :hood_alarm => modbus.from_flag(state.readings.hoods[index].is_starved())
+    :doorway_direction => direction_code(state.readings.doorways[index].direction)
+    :doorway_flow => state.readings.doorways[index].flow
     :containment_alarm => modbus.from_flag(state.has_containment_alarm(index))
     :reversal_cause =>
       event_registers(state.reversal_causes[index / event_size])[index % event_size]

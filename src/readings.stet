@@ -1,4 +1,4 @@
-// What the instruments in the rooms and doorways would show, in the registers' units.
+// What the instruments at the hoods, rooms and doorways would show, in the registers' units.
 import ./airflow { Ducts, Opening, RoomAir, Valve }
 import ./controls { Settings }
 import ./drill { Failures }
@@ -17,7 +17,13 @@ pub data RoomReading {
 }
 
 pub data DoorwayReading { direction: Direction, flow: LitersPerSecond }
-pub data Readings { rooms: List<RoomReading>, doorways: List<DoorwayReading> }
+
+// A steady state. Each list is in the order of the suite's own.
+pub data Readings {
+  hoods: List<HoodFlow>,
+  rooms: List<RoomReading>,
+  doorways: List<DoorwayReading>,
+}
 
 // Just the valves that have failed say so, and each shows the supply that it's fixed at.
 pub spec fn show_failures(rooms: [RoomReading], failures: Failures) -> Bool {
@@ -35,16 +41,18 @@ pub fn measure(
   suite: Suite,
   settings: Settings,
   failures: Failures,
-  hoods: [HoodFlow],
+  take hoods: List<HoodFlow>,
 ) -> Readings? {
   claim if result is some(shown) {
     shown.rooms.size == suite.rooms.size and shown.doorways.size == suite.doorways.size
   }
 
-  claim if result is some(shown) { show_failures(shown.rooms, failures) }
+  claim if result is some(shown) {
+    shown.hoods == hoods and show_failures(shown.rooms, failures)
+  }
 
   air = airflow.solve(ducts(suite, settings, failures, hoods), openings(suite, settings, failures))
-  var measured = Readings { rooms: [], doorways: [] }
+  var measured = Readings { hoods, rooms: [], doorways: [] }
   for i, room in air.rooms {
     measured.rooms.push(try measure_room(room, failures.fixed_supplies[i]))
   }

@@ -260,7 +260,9 @@ test "the rules hold in random suites that meet every outcome, reversals, alarms
   for outcome in Outcome.all { expect runs.count(run => run.outcomes.has(outcome)) >= 10 }
   expect runs.count(run => run.state.reversal_causes.any(cause => cause is not none)) >= 10
   expect runs.count(run => run.state.containment_alarm_causes.any(cause => cause is not none)) >= 10
-  expect runs.count(run => run.state.hoods.any(hood => hood.is_in_use and hood.is_starved())) >= 10
+  expect runs.count(
+    run => run.state.readings.hoods.any(hood => hood.is_in_use and hood.is_starved())
+  ) >= 10
 }
 
 // This is README.md's limit, in pascals and in liters a second.

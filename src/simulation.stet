@@ -1,8 +1,8 @@
 // The state of the simulated suite. Every change goes through `Simulation.apply`.
 import ./controls { Controls, Settings }
 import ./drill { Drill, Failures, no_failures }
-import ./exhaust { HoodFlow }
-import ./readings { Direction, DoorwayReading, Readings, RoomReading }
+import ./exhaust
+import ./readings { Direction, DoorwayReading, Readings }
 import ./suite { Doorway, LitersPerSecond, Name, Suite }
 
 // What a write changed: its first register that got a new value, and how many did in all.
@@ -15,9 +15,7 @@ pub type Simulation {
   pub readonly suite: Frozen<Suite>,
   pub readonly controls: Controls,
   pub readonly failures: Failures,
-  pub readonly hoods: List<HoodFlow>,
-  pub readonly rooms: List<RoomReading>,
-  pub readonly doorways: List<DoorwayReading>,
+  pub readonly readings: Readings,
   pub readonly latest_event: Event? = none,
   // The event that started each doorway's latest reversal. It's kept after the reversal ends, so
   // that a caller who polls slowly still learns of it.
@@ -26,44 +24,43 @@ pub type Simulation {
   pub readonly containment_alarm_causes: List<Event?>,
 }
   claim @controls.fits(@suite)
-  claim @rooms.size == @suite.rooms.size and @doorways.size == @suite.doorways.size
-  claim @reversal_causes.size == @doorways.size and @containment_alarm_causes.size == @doorways.size
-  claim readings.measure(@suite, @controls.settings, @failures, @hoods)
-    == Readings { rooms: @rooms, doorways: @doorways }
-  claim readings.show_failures(@rooms, @failures)
+  claim @readings.rooms.size == @suite.rooms.size
+    and @readings.doorways.size == @suite.doorways.size
+  claim @reversal_causes.size == @readings.doorways.size
+    and @containment_alarm_causes.size == @readings.doorways.size
+  claim readings.measure(@suite, @controls.settings, @failures, @readings.hoods) == @readings
+  claim readings.show_failures(@readings.rooms, @failures)
   claim if @controls.drill.is_on {
     @failures.follow(@controls.drill, @suite)
   } else {
-    @failures == no_failures(@suite) and is_contained(@suite.doorways, @doorways)
+    @failures == no_failures(@suite) and is_contained(@suite.doorways, @readings.doorways)
   }
   claim is_safe(@suite, @controls.settings)
-  claim exhaust.follows_controls(@hoods, @suite.hoods, @controls.settings.hoods)
-  claim exhaust.serves_in_use_first(@hoods)
-  claim exhaust.serves_minimums_first(@hoods)
-  claim exhaust.serves_in_order(@hoods)
-  claim exhaust.uses_capacity_well(@hoods, @failures.remaining(@controls.settings.exhaust_capacity))
-  claim exhaust.keeps_minimums(@hoods, @failures.remaining(@controls.settings.exhaust_capacity))
+  claim exhaust.follows_controls(@readings.hoods, @suite.hoods, @controls.settings.hoods)
+  claim exhaust.serves_in_use_first(@readings.hoods)
+  claim exhaust.serves_minimums_first(@readings.hoods)
+  claim exhaust.serves_in_order(@readings.hoods)
+  claim exhaust.uses_capacity_well(
+    @readings.hoods,
+    @failures.remaining(@controls.settings.exhaust_capacity),
+  )
+  claim exhaust.keeps_minimums(
+    @readings.hoods,
+    @failures.remaining(@controls.settings.exhaust_capacity),
+  )
   claim (@latest_event?.number else 0) >= 0
   // Every containment alarm names an event, and so does every reversal at a protected doorway.
   claim every i, doorway in @suite.doorways {
-    if doorway.is_protected and @doorways[i].direction != :clean_to_dirty {
+    if doorway.is_protected and @readings.doorways[i].direction != :clean_to_dirty {
       @containment_alarm_causes[i] is some(event)
         and 1 <= event.number <= (@latest_event?.number else 0)
-        and (@doorways[i].direction == :still or @reversal_causes[i] is not none)
+        and (@readings.doorways[i].direction == :still or @reversal_causes[i] is not none)
     }
   }
   // No doorway blames an event that hasn't happened.
   claim every cause in @reversal_causes {
     if cause is some(event) { 1 <= event.number <= (@latest_event?.number else 0) }
   }
-
-// A steady state that has been worked out, and may yet be refused.
-data Steady {
-  failures: Failures,
-  hoods: List<HoodFlow>,
-  rooms: List<RoomReading>,
-  doorways: List<DoorwayReading>,
-}
 
 // Air flows from the clean side to the dirty side of every protected doorway.
 spec fn is_contained(doorways: [Doorway], shown: [DoorwayReading]) -> Bool {
@@ -138,15 +135,13 @@ pub fn Simulation.new(take suite: Suite) -> Simulation {
   }
 
   controls = Controls.initial(suite)
-  Steady { failures, hoods, rooms, doorways } = settle_without_drill(suite, controls.settings)
-  no_causes = List<Event?>.filled(doorways.size, none)
+  steady = settle_without_drill(suite, controls.settings)
+  no_causes = List<Event?>.filled(suite.doorways.size, none)
   Simulation {
-    suite: Frozen.of(suite),
     controls,
-    failures,
-    hoods,
-    rooms,
-    doorways,
+    failures: no_failures(suite),
+    suite: Frozen.of(suite),
+    readings: steady,
     reversal_causes: no_causes,
     containment_alarm_causes: no_causes,
   }
@@ -166,7 +161,8 @@ pub fn Simulation.apply(edit self, take controls: Controls, change: Change) {
   // This event is named by the doorways that it reversed, and the others keep the cause they had.
   claim if succeeds {
     every i, cause in @reversal_causes {
-      if @doorways[i].direction == :reversed and (old @doorways)[i].direction != :reversed {
+      if @readings.doorways[i].direction == :reversed
+          and (old @readings).doorways[i].direction != :reversed {
         cause == @latest_event
       } else {
         cause == (old @reversal_causes)[i]
@@ -187,33 +183,39 @@ pub fn Simulation.apply(edit self, take controls: Controls, change: Change) {
 
   // A stuck valve's supply stays exactly as it was, whether or not this event made it stick.
   claim if succeeds and controls.drill.is_on {
-    every i, room in @rooms {
-      if controls.drill.valves[i] == :stuck { identical(room.supply, (old @rooms)[i].supply) }
+    every i, room in @readings.rooms {
+      if controls.drill.valves[i] == :stuck {
+        identical(room.supply, (old @readings).rooms[i].supply)
+      }
     }
   }
 
   claim if controls.settings != old @controls.settings {
-    is_no_worse(@suite.doorways, (old self).directions(), @doorways)
+    is_no_worse(@suite.doorways, (old self).directions(), @readings.doorways)
   }
 
-  Steady { failures, hoods, rooms, doorways } = if controls.drill.is_on {
-    @settle_in_drill(controls)
-  } else {
+  failures = @failures_under(controls.drill)
+  steady = if not controls.drill.is_on {
     settle_without_drill(@suite, controls.settings)
+  } else if controls.settings == @controls.settings {
+    settle(@suite, controls.settings, failures)
+  } else {
+    // A write that changes a setting is judged as one, even if it changes the drill too.
+    settle_setting_in_drill(@suite, controls.settings, failures, @directions())
   }
 
   latest_event = Event { number: @event_count() + 1, change }
-  reversal_causes = List<Event?>.filled_by(@doorways.size, i => {
-    if is_reversed(doorways[i]) and not is_reversed(@doorways[i]) {
+  reversal_causes = List<Event?>.filled_by(@readings.doorways.size, i => {
+    if is_reversed(steady.doorways[i]) and not is_reversed(@readings.doorways[i]) {
       latest_event
     } else {
       @reversal_causes[i]
     }
   })
 
-  containment_alarm_causes = List<Event?>.filled_by(@doorways.size, i => {
-    is_raised =
-      raises_containment_alarm(@suite.doorways[i], doorways[i]) and not @has_containment_alarm(i)
+  containment_alarm_causes = List<Event?>.filled_by(@readings.doorways.size, i => {
+    is_raised = raises_containment_alarm(@suite.doorways[i], steady.doorways[i])
+      and not @has_containment_alarm(i)
     if is_raised { latest_event } else { @containment_alarm_causes[i] }
   })
 
@@ -221,9 +223,7 @@ pub fn Simulation.apply(edit self, take controls: Controls, change: Change) {
     suite: @suite,
     controls,
     failures,
-    hoods,
-    rooms,
-    doorways,
+    readings: steady,
     latest_event,
     reversal_causes,
     containment_alarm_causes,
@@ -237,12 +237,12 @@ pub fn Simulation.available_capacity(self) -> LitersPerSecond {
 }
 
 pub fn Simulation.has_containment_alarm(self, doorway: Int) -> Bool {
-  raises_containment_alarm(@suite.doorways[doorway], @doorways[doorway])
+  raises_containment_alarm(@suite.doorways[doorway], @readings.doorways[doorway])
 }
 
 pub fn Simulation.containment_alarm_count(self) -> Int {
   var count = 0
-  for doorway in 0..@doorways.size {
+  for doorway in 0..@readings.doorways.size {
     if @has_containment_alarm(doorway) { count += 1 }
   }
 
@@ -254,25 +254,31 @@ fn raises_containment_alarm(doorway: Doorway, shown: DoorwayReading) -> Bool {
 }
 
 fn Simulation.failures_under(self, next: Drill) -> Failures {
-  next.failures(@suite, @rooms.map(room => room.supply))
+  next.failures(@suite, @readings.rooms.map(room => room.supply))
 }
 
-fn Simulation.directions(self) -> List<Direction> { @doorways.map(shown => shown.direction) }
+fn Simulation.directions(self) -> List<Direction> {
+  @readings.doorways.map(shown => shown.direction)
+}
 
 fn is_reversed(shown: DoorwayReading) -> Bool { shown.direction is :reversed }
 
-// Works out the steady state that these controls lead to during a drill, unless it has to be
-// refused.
-fn Simulation.settle_in_drill(self, controls: Controls) -> Steady {
-  proved require controls.drill.is_on
-  claim succeeds == @allows(controls)
+// Works out the steady state that new settings lead to while these failures act, unless it has to
+// be refused. `before` is how the air flows now.
+fn settle_setting_in_drill(
+  suite: Suite,
+  settings: Settings,
+  failures: Failures,
+  before: [Direction],
+) -> Readings {
+  claim succeeds
+    == (predict(suite, settings, failures) is some(steady)
+      and is_no_worse(suite.doorways, before, steady.doorways)
+      and is_safe(suite, settings))
 
-  next = settle(@suite, controls.settings, @failures_under(controls.drill))
-  if controls.settings == @controls.settings { return next }
-
-  // A write that changes a setting is judged as one, even if it changes the drill too.
-  check_protection(@suite.doorways, next.doorways, @directions())
-  _ = settle_without_drill(@suite, controls.settings) catch reason {
+  next = settle(suite, settings, failures)
+  check_protection(suite.doorways, next.doorways, before)
+  _ = settle_without_drill(suite, settings) catch reason {
     fail Refusal.only_with_drill_off(reason)
   }
 
@@ -280,7 +286,7 @@ fn Simulation.settle_in_drill(self, controls: Controls) -> Steady {
 }
 
 // Works out the steady state that these settings alone lead to, unless it has to be refused.
-fn settle_without_drill(suite: Suite, settings: Settings) -> Steady {
+fn settle_without_drill(suite: Suite, settings: Settings) -> Readings {
   claim succeeds == is_safe(suite, settings)
 
   steady = settle(suite, settings, no_failures(suite))
@@ -289,11 +295,9 @@ fn settle_without_drill(suite: Suite, settings: Settings) -> Steady {
   steady
 }
 
-fn settle(suite: Suite, settings: Settings, take failures: Failures) -> Steady {
+fn settle(suite: Suite, settings: Settings, failures: Failures) -> Readings {
   hoods = exhaust.share(failures.remaining(settings.exhaust_capacity), suite.hoods, settings.hoods)
-  Readings { rooms, doorways } =
-    readings.measure(suite, settings, failures, hoods) else fail Refusal.off_scale
-  Steady { failures, hoods, rooms, doorways }
+  readings.measure(suite, settings, failures, hoods) else fail Refusal.off_scale
 }
 
 fn check_protection(doorways: [Doorway], shown: [DoorwayReading], worst_allowed: [Direction]) {
