@@ -1,9 +1,10 @@
 // The holding registers, which are the simulation's controls.
 import ./controls { Controls }
 import ./drill { Percent, ValveFailure }
+import ./events { Change }
 import ./input_registers
 import ./modbus { Exception }
-import ./simulation { Change, Refusal, Simulation }
+import ./simulation { Refusal, Simulation }
 import ./suite { SashHeight, Suite }
 
 // A block holds one control for every room, hood or doorway, so one write can change several.
@@ -165,8 +166,8 @@ pub fn write(edit state: Simulation, start: u16, values: [u16]) {
   claim if changes_nothing(old state.controls, start, values) {
     identical(state, old state)
   } else if succeeds {
-    state.latest_event is some(event)
-      and event.number == (old state).event_count() + 1
+    state.history.latest_event is some(event)
+      and event.number == (old state).history.event_count() + 1
       and describes(event.change, old state.controls, start, values)
   }
 

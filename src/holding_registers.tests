@@ -36,7 +36,7 @@ test "a write that runs from unchanged doors into the drill may raise a containm
   write(edit state, 7003, [1])
   write(edit state, 4998, [0, 0, 1])
   expect state.has_containment_alarm(999)
-    and state.containment_alarm_causes[999]?.change.address == 5000
+    and state.history.containment_alarm_causes[999]?.change.address == 5000
 }
 
 test "a write that changes a door and starts the drill is judged as a setting" {

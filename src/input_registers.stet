@@ -1,9 +1,10 @@
 // The input registers, which show what the simulation has worked out.
 import ./airflow { Valve }
 import ./controls { Controls }
+import ./events { Event }
 import ./modbus { Exception }
 import ./readings { Direction }
-import ./simulation { Event, Simulation }
+import ./simulation { Simulation }
 import ./suite { ExactSupply, Suite }
 
 const event_size = 6
@@ -61,7 +62,7 @@ spec fn register(state: Simulation, address: Int) -> Int? {
       percent_left = if drill.is_on { 100 - drill.capacity_lost } else { 100 }
       (percent_left * settings.exhaust_capacity).floor_div(100)
     }
-    10..=15 => event_word(state.latest_event, address - 10)
+    10..=15 => event_word(state.history.latest_event, address - 10)
     1_000..=1_999 => Int((try state.readings.rooms.get(index)).pressure).floor_mod(65_536)
     2_000..=2_999 => (try state.readings.rooms.get(index)).supply.round().to_int()
     3_000..=3_999 => match (try state.readings.rooms.get(index)).valve {
@@ -87,11 +88,11 @@ spec fn register(state: Simulation, address: Int) -> Int? {
     }
     10_000..=15_999 => {
       offset = address - 10_000
-      event_word(try state.reversal_causes.get(offset / 6), offset % 6)
+      event_word(try state.history.reversal_causes.get(offset / 6), offset % 6)
     }
     20_000..=25_999 => {
       offset = address - 20_000
-      event_word(try state.containment_alarm_causes.get(offset / 6), offset % 6)
+      event_word(try state.history.containment_alarm_causes.get(offset / 6), offset % 6)
     }
     else => none
   }
@@ -191,7 +192,7 @@ pub fn value_at(state: Simulation, address: Size) -> u16 fails Exception {
     :counts => u16(counts(state.suite)[index])
     :containment_alarm_count => u16(state.containment_alarm_count())
     :capacity => state.available_capacity()
-    :latest_event => event_registers(state.latest_event)[index]
+    :latest_event => event_registers(state.history.latest_event)[index]
     :room_pressure => u16.wrap(state.readings.rooms[index].pressure)
     :room_supply => rounded(state.readings.rooms[index].supply)
     :room_valve => valve_code(state.readings.rooms[index].valve)
@@ -202,9 +203,10 @@ pub fn value_at(state: Simulation, address: Size) -> u16 fails Exception {
     :doorway_flow => state.readings.doorways[index].flow
     :containment_alarm => modbus.from_flag(state.has_containment_alarm(index))
     :reversal_cause =>
-      event_registers(state.reversal_causes[index / event_size])[index % event_size]
-    :containment_alarm_cause =>
-      event_registers(state.containment_alarm_causes[index / event_size])[index % event_size]
+      event_registers(state.history.reversal_causes[index / event_size])[index % event_size]
+    :containment_alarm_cause => event_registers(
+      state.history.containment_alarm_causes[index / event_size]
+    )[index % event_size]
   }
 }
 

@@ -1,5 +1,5 @@
+import ./events { Change }
 import ./fixtures { example, suite_of }
-import ./simulation { Change }
 
 test "an event's number takes two registers, high half first, and rolls over" {
   change = Change { address: 2000, previous: 3, value: 4, register_count: 1 }

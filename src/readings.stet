@@ -3,7 +3,7 @@ import ./airflow { Ducts, Opening, RoomAir, Valve }
 import ./controls { Settings }
 import ./drill { Failures }
 import ./exhaust { HoodFlow }
-import ./suite { Decipascals, ExactSupply, LitersPerSecond, Suite }
+import ./suite { Decipascals, Doorway, ExactSupply, LitersPerSecond, Suite }
 
 // A flow of fewer liters a second than this has no direction. The solver's error is smaller still.
 const still_limit = 0.01
@@ -23,6 +23,12 @@ pub data Readings {
   hoods: List<HoodFlow>,
   rooms: List<RoomReading>,
   doorways: List<DoorwayReading>,
+}
+
+pub fn DoorwayReading.is_reversed(self) -> Bool { @direction is :reversed }
+
+pub fn raises_containment_alarm(doorway: Doorway, shown: DoorwayReading) -> Bool {
+  doorway.is_protected and shown.direction != :clean_to_dirty
 }
 
 // Just the valves that have failed say so, and each shows the supply that it's fixed at.

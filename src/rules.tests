@@ -246,7 +246,8 @@ test "the rules hold through a long run that has refusals and reversals" {
   Run { state, outcomes } =
     write_at_random(edit rng, suite_of(example), 5_000) else panic("the example starts")
   expect 100 < outcomes.count(outcome => outcome != :accepted) < 2_500
-  expect state.reversal_causes.map(cause => cause is not none) == [true, false, false, true, false]
+  expect state.history.reversal_causes.map(cause => cause is not none)
+    == [true, false, false, true, false]
 }
 
 test "the rules hold in random suites that meet every outcome, reversals, alarms and shortages" {
@@ -258,8 +259,10 @@ test "the rules hold in random suites that meet every outcome, reversals, alarms
   }
 
   for outcome in Outcome.all { expect runs.count(run => run.outcomes.has(outcome)) >= 10 }
-  expect runs.count(run => run.state.reversal_causes.any(cause => cause is not none)) >= 10
-  expect runs.count(run => run.state.containment_alarm_causes.any(cause => cause is not none)) >= 10
+  expect runs.count(run => run.state.history.reversal_causes.any(cause => cause is not none)) >= 10
+  expect runs.count(
+    run => run.state.history.containment_alarm_causes.any(cause => cause is not none)
+  ) >= 10
   expect runs.count(
     run => run.state.readings.hoods.any(hood => hood.is_in_use and hood.is_starved())
   ) >= 10

@@ -1,33 +1,21 @@
 // The state of the simulated suite. Every change goes through `Simulation.apply`.
 import ./controls { Controls, Settings }
 import ./drill { Drill, Failures, no_failures }
+import ./events { Change, History }
 import ./exhaust
-import ./readings { Direction, DoorwayReading, Readings }
+import ./readings { Direction, DoorwayReading, Readings, raises_containment_alarm }
 import ./suite { Doorway, LitersPerSecond, Name, Suite }
-
-// What a write changed: its first register that got a new value, and how many did in all.
-pub data Change { address: u16, previous: u16, value: u16, register_count: u16 }
-
-// Events are the accepted changes, numbered from 1.
-pub data Event { number: Int, change: Change }
 
 pub type Simulation {
   pub readonly suite: Frozen<Suite>,
   pub readonly controls: Controls,
   pub readonly failures: Failures,
   pub readonly readings: Readings,
-  pub readonly latest_event: Event? = none,
-  // The event that started each doorway's latest reversal. It's kept after the reversal ends, so
-  // that a caller who polls slowly still learns of it.
-  pub readonly reversal_causes: List<Event?>,
-  // The event that last raised each doorway's containment alarm, which is kept in the same way.
-  pub readonly containment_alarm_causes: List<Event?>,
+  pub readonly history: History,
 }
   claim @controls.fits(@suite)
   claim @readings.rooms.size == @suite.rooms.size
     and @readings.doorways.size == @suite.doorways.size
-  claim @reversal_causes.size == @readings.doorways.size
-    and @containment_alarm_causes.size == @readings.doorways.size
   claim readings.measure(@suite, @controls.settings, @failures, @readings.hoods) == @readings
   claim readings.show_failures(@readings.rooms, @failures)
   claim if @controls.drill.is_on {
@@ -48,19 +36,8 @@ pub type Simulation {
     @readings.hoods,
     @failures.remaining(@controls.settings.exhaust_capacity),
   )
-  claim (@latest_event?.number else 0) >= 0
-  // Every containment alarm names an event, and so does every reversal at a protected doorway.
-  claim every i, doorway in @suite.doorways {
-    if doorway.is_protected and @readings.doorways[i].direction != :clean_to_dirty {
-      @containment_alarm_causes[i] is some(event)
-        and 1 <= event.number <= (@latest_event?.number else 0)
-        and (@readings.doorways[i].direction == :still or @reversal_causes[i] is not none)
-    }
-  }
-  // No doorway blames an event that hasn't happened.
-  claim every cause in @reversal_causes {
-    if cause is some(event) { 1 <= event.number <= (@latest_event?.number else 0) }
-  }
+  claim @history.fits(@suite.doorways)
+  claim @history.explains(@suite.doorways, @readings.doorways)
 
 // Air flows from the clean side to the dirty side of every protected doorway.
 spec fn is_contained(doorways: [Doorway], shown: [DoorwayReading]) -> Bool {
@@ -129,21 +106,21 @@ pub fn Simulation.new(take suite: Suite) -> Simulation {
     result.suite == suite and result.controls == Controls.initial(suite)
   }
 
-  claim if succeeds { result.latest_event is none }
+  claim if succeeds { result.history.latest_event is none }
   claim if succeeds {
-    every cause in result.reversal_causes + result.containment_alarm_causes { cause is none }
+    every cause in result.history.reversal_causes + result.history.containment_alarm_causes {
+      cause is none
+    }
   }
 
   controls = Controls.initial(suite)
   steady = settle_without_drill(suite, controls.settings)
-  no_causes = List<Event?>.filled(suite.doorways.size, none)
   Simulation {
     controls,
     failures: no_failures(suite),
-    suite: Frozen.of(suite),
     readings: steady,
-    reversal_causes: no_causes,
-    containment_alarm_causes: no_causes,
+    history: History(suite.doorways.size),
+    suite: Frozen.of(suite),
   }
 }
 
@@ -153,30 +130,30 @@ pub fn Simulation.apply(edit self, take controls: Controls, change: Change) {
   claim if succeeds { @controls == controls and @suite == old @suite }
   claim if fails { identical(self, old self) }
   claim if succeeds {
-    @latest_event is some(event)
+    @history.latest_event is some(event)
       and event.change == change
-      and event.number == (old self).event_count() + 1
+      and event.number == (old @history).event_count() + 1
   }
 
   // This event is named by the doorways that it reversed, and the others keep the cause they had.
   claim if succeeds {
-    every i, cause in @reversal_causes {
+    every i, cause in @history.reversal_causes {
       if @readings.doorways[i].direction == :reversed
           and (old @readings).doorways[i].direction != :reversed {
-        cause == @latest_event
+        cause == @history.latest_event
       } else {
-        cause == (old @reversal_causes)[i]
+        cause == (old @history).reversal_causes[i]
       }
     }
   }
 
   // So it is with the containment alarms that it raised.
   claim if succeeds {
-    every i, cause in @containment_alarm_causes {
+    every i, cause in @history.containment_alarm_causes {
       if @has_containment_alarm(i) and not (old self).has_containment_alarm(i) {
-        cause == @latest_event
+        cause == @history.latest_event
       } else {
-        cause == (old @containment_alarm_causes)[i]
+        cause == (old @history).containment_alarm_causes[i]
       }
     }
   }
@@ -204,33 +181,9 @@ pub fn Simulation.apply(edit self, take controls: Controls, change: Change) {
     settle_setting_in_drill(@suite, controls.settings, failures, @directions())
   }
 
-  latest_event = Event { number: @event_count() + 1, change }
-  reversal_causes = List<Event?>.filled_by(@readings.doorways.size, i => {
-    if is_reversed(steady.doorways[i]) and not is_reversed(@readings.doorways[i]) {
-      latest_event
-    } else {
-      @reversal_causes[i]
-    }
-  })
-
-  containment_alarm_causes = List<Event?>.filled_by(@readings.doorways.size, i => {
-    is_raised = raises_containment_alarm(@suite.doorways[i], steady.doorways[i])
-      and not @has_containment_alarm(i)
-    if is_raised { latest_event } else { @containment_alarm_causes[i] }
-  })
-
-  self = Simulation {
-    suite: @suite,
-    controls,
-    failures,
-    readings: steady,
-    latest_event,
-    reversal_causes,
-    containment_alarm_causes,
-  }
+  history = @history.with_event(change, @suite.doorways, @readings.doorways, steady.doorways)
+  self = Simulation { suite: @suite, controls, failures, readings: steady, history }
 }
-
-pub fn Simulation.event_count(self) -> Int { @latest_event?.number else 0 }
 
 pub fn Simulation.available_capacity(self) -> LitersPerSecond {
   @failures.remaining(@controls.settings.exhaust_capacity)
@@ -249,10 +202,6 @@ pub fn Simulation.containment_alarm_count(self) -> Int {
   count
 }
 
-fn raises_containment_alarm(doorway: Doorway, shown: DoorwayReading) -> Bool {
-  doorway.is_protected and shown.direction != :clean_to_dirty
-}
-
 fn Simulation.failures_under(self, next: Drill) -> Failures {
   next.failures(@suite, @readings.rooms.map(room => room.supply))
 }
@@ -260,8 +209,6 @@ fn Simulation.failures_under(self, next: Drill) -> Failures {
 fn Simulation.directions(self) -> List<Direction> {
   @readings.doorways.map(shown => shown.direction)
 }
-
-fn is_reversed(shown: DoorwayReading) -> Bool { shown.direction is :reversed }
 
 // Works out the steady state that new settings lead to while these failures act, unless it has to
 // be refused. `before` is how the air flows now.
