@@ -4,7 +4,8 @@ import ./drill { Percent, ValveFailure }
 import ./events { Change }
 import ./input_registers
 import ./modbus { Exception }
-import ./simulation { Refusal, Simulation }
+import ./refusal { Refusal }
+import ./simulation { Simulation }
 import ./suite { SashHeight, Suite }
 
 // A block holds one control for every room, hood or doorway, so one write can change several.

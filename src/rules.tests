@@ -8,7 +8,8 @@ import ./holding_registers
 import ./input_registers
 import ./modbus { Exception }
 import ./model { Model, Outcome }
-import ./simulation { Refusal, Simulation }
+import ./refusal { Refusal }
+import ./simulation { Simulation }
 import ./suite { Space, Suite }
 
 fn input(state: Simulation, address: Size) -> Int { input_registers.value_at(state, address) }

@@ -5,7 +5,8 @@ import server/listener
 import ./holding_registers
 import ./input_registers
 import ./modbus { Exception }
-import ./simulation { Refusal, Simulation }
+import ./refusal { Refusal }
+import ./simulation { Simulation }
 
 pub shared port Shared = SharedState<Simulation>
 
