@@ -5,6 +5,7 @@ import ./events { Change }
 import ./input_registers
 import ./modbus { Exception }
 import ./refusal { Refusal }
+import ./register_blocks { RegisterBlock, locate }
 import ./simulation { Simulation }
 import ./suite { SashHeight, Suite }
 
@@ -22,23 +23,17 @@ table Block        | start: Int {
   door_forced      | 8_000
 }
 
-fn Block.size(self, suite: Suite) -> Size {
-  match self {
-    :exhaust_capacity | :drill_on | :capacity_lost => 1
-    :setpoint | :valve_failure | :exhaust_stopped => suite.rooms.size
-    :sash | :in_use => suite.hoods.size
-    :door_open | :door_forced => suite.doorways.size
-  }
-}
+Block is RegisterBlock {
+  fn first_address(self) -> Int { @start }
 
-// Returns an address's block, and its position in that block.
-fn locate(suite: Suite, address: Size) -> (Block, Int) fails Exception {
-  for block in Block.all {
-    index = address - block.start
-    if 0 <= index < block.size(suite) { return (block, index) }
+  fn size(self, suite: Suite) -> Size {
+    match self {
+      :exhaust_capacity | :drill_on | :capacity_lost => 1
+      :setpoint | :valve_failure | :exhaust_stopped => suite.rooms.size
+      :sash | :in_use => suite.hoods.size
+      :door_open | :door_forced => suite.doorways.size
+    }
   }
-
-  fail Exception.illegal_address
 }
 
 // README.md's table of holding registers. It shares nothing with the code, so that it can judge it.
@@ -124,7 +119,7 @@ pub fn value_at(state: Simulation, address: Size) -> u16 fails Exception {
     fails :illegal_address
   }
 
-  (block, index) = locate(state.suite, address)
+  (block, index) = locate(Block.all, state.suite, address)
   Controls { settings, drill } = state.controls
   match block {
     :exhaust_capacity => settings.exhaust_capacity
@@ -270,7 +265,7 @@ fn set(edit controls: Controls, suite: Suite, address: Size, value: u16) fails E
   claim if address != 5_000 { controls.drill.is_on == old controls.drill.is_on }
   claim if address >= 5_000 { controls.settings == old controls.settings }
 
-  (block, index) = locate(suite, address)
+  (block, index) = locate(Block.all, suite, address)
   edit settings = controls.settings
   edit drill = controls.drill
   match block {

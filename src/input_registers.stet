@@ -4,6 +4,7 @@ import ./controls { Controls }
 import ./events { Event }
 import ./modbus { Exception }
 import ./readings { Direction }
+import ./register_blocks { RegisterBlock, locate }
 import ./simulation { Simulation }
 import ./suite { ExactSupply, Suite }
 
@@ -27,26 +28,20 @@ table Block               | start: Int {
   containment_alarm_cause | 20_000
 }
 
-fn Block.size(self, suite: Suite) -> Size {
-  match self {
-    :counts => counts(suite).size
-    :containment_alarm_count | :capacity => 1
-    :latest_event => event_size
-    :room_pressure | :room_supply | :room_valve => suite.rooms.size
-    :hood_needed | :hood_drawn | :hood_alarm => suite.hoods.size
-    :doorway_direction | :doorway_flow | :containment_alarm => suite.doorways.size
-    :reversal_cause | :containment_alarm_cause => event_size * suite.doorways.size
-  }
-}
+Block is RegisterBlock {
+  fn first_address(self) -> Int { @start }
 
-// Returns an address's block, and its position in that block.
-fn locate(suite: Suite, address: Size) -> (Block, Int) fails Exception {
-  for block in Block.all {
-    index = address - block.start
-    if 0 <= index < block.size(suite) { return (block, index) }
+  fn size(self, suite: Suite) -> Size {
+    match self {
+      :counts => counts(suite).size
+      :containment_alarm_count | :capacity => 1
+      :latest_event => event_size
+      :room_pressure | :room_supply | :room_valve => suite.rooms.size
+      :hood_needed | :hood_drawn | :hood_alarm => suite.hoods.size
+      :doorway_direction | :doorway_flow | :containment_alarm => suite.doorways.size
+      :reversal_cause | :containment_alarm_cause => event_size * suite.doorways.size
+    }
   }
-
-  fail Exception.illegal_address
 }
 
 // README.md's table of input registers. It shares nothing with the code, so that it can judge it.
@@ -187,7 +182,7 @@ pub fn value_at(state: Simulation, address: Size) -> u16 fails Exception {
     }
   }
 
-  (block, index) = locate(state.suite, address)
+  (block, index) = locate(Block.all, state.suite, address)
   match block {
     :counts => u16(counts(state.suite)[index])
     :containment_alarm_count => u16(state.containment_alarm_count())
