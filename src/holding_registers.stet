@@ -63,6 +63,14 @@ spec fn flag(is_set: Bool) -> u16 {
   if is_set { 1 } else { 0 }
 }
 
+// The drill's switch divides the table. The settings are below it, and the failures that it starts
+// are above.
+spec fn is_setting(address: Int) -> Bool { address < 5_000 }
+
+spec fn is_drill_switch(address: Int) -> Bool { address == 5_000 }
+
+spec fn is_prepared_failure(address: Int) -> Bool { address > 5_000 }
+
 // The register exists, and may hold this value.
 spec fn is_valid(suite: Suite, address: Int, value: u16) -> Bool {
   address == 0
@@ -173,11 +181,13 @@ pub fn write(edit state: Simulation, start: u16, values: [u16]) {
   claim input_registers.shows_causes(old state, state, watched: 9_000, value: 1, causes: 20_000)
 
   // Ending a drill is never refused, and nor is preparing one.
-  claim if start == 5_000 and values.first() == 0 and are_valid(state.suite, start, values) {
+  claim if is_drill_switch(start)
+      and values.first() == 0
+      and are_valid(state.suite, start, values) {
     succeeds
   }
 
-  claim if start > 5_000
+  claim if is_prepared_failure(start)
       and not old state.controls.drill.is_on
       and are_valid(state.suite, start, values) {
     succeeds
@@ -185,7 +195,8 @@ pub fn write(edit state: Simulation, start: u16, values: [u16]) {
 
   // No setting raises a containment alarm or reverses a protected doorway, whatever else its write
   // changes.
-  claim if start + values.size <= 5_000 or state.controls.settings != old state.controls.settings {
+  claim if is_setting(start + values.size - 1)
+      or state.controls.settings != old state.controls.settings {
     input_registers.shows_no_new_containment_alarm(old state, state)
       and input_registers.shows_no_new_protected_reversal(old state, state)
   }
@@ -214,8 +225,13 @@ fn propose(state: Simulation, start: u16, values: [u16]) -> Controls fails Excep
   }
 
   claim if succeeds and changes_nothing(state.controls, start, values) { result == state.controls }
-  claim if succeeds and start > 5_000 { result.drill.is_on == state.controls.drill.is_on }
-  claim if succeeds and start >= 5_000 { result.settings == state.controls.settings }
+
+  // `write` needs these to show that ending or preparing a drill is never refused: such a write
+  // keeps the settings, which are known to be safe, and preparing doesn't start the drill.
+  claim if succeeds and not is_setting(start) { result.settings == state.controls.settings }
+  claim if succeeds and is_prepared_failure(start) {
+    result.drill.is_on == state.controls.drill.is_on
+  }
 
   // Modbus checks every address before it looks at any value.
   for offset, _ in values { _ = value_at(state, start + offset) }
@@ -262,8 +278,10 @@ fn set(edit controls: Controls, suite: Suite, address: Size, value: u16) fails E
   claim succeeds == is_valid(suite, address, value)
   claim if succeeds { is_written(old controls, controls, address, [value]) }
   claim if register(old controls, address) == value { controls == old controls }
-  claim if address != 5_000 { controls.drill.is_on == old controls.drill.is_on }
-  claim if address >= 5_000 { controls.settings == old controls.settings }
+
+  // `propose` needs these for its two claims about ending or preparing a drill.
+  claim if not is_setting(address) { controls.settings == old controls.settings }
+  claim if not is_drill_switch(address) { controls.drill.is_on == old controls.drill.is_on }
 
   (block, index) = locate(Block.all, suite, address)
   edit settings = controls.settings

@@ -208,6 +208,7 @@ pub fn value_at(state: Simulation, address: Size) -> u16 fails Exception {
 fn counts(suite: Suite) -> [Size; 3] { [suite.rooms.size, suite.hoods.size, suite.doorways.size] }
 
 fn rounded(supply: ExactSupply) -> u16 {
+  // `value_at` needs this to show that a shut valve reads 0, and a wide open one its maximum.
   claim every whole: u16 {
     if supply == F64(whole) { result == whole }
   }
