@@ -42,12 +42,7 @@ pub fn share(capacity: LitersPerSecond, hoods: [Hood], controls: [HoodControls])
   serve(edit flows, edit spare, :top_ups, is_in_use: true)
   serve(edit flows, edit spare, :minimums, is_in_use: false)
   serve(edit flows, edit spare, :top_ups, is_in_use: false)
-  prove every i, short in flows {
-    if short.drawn < short.minimum { capacity < flows.sum(flow => owed(flow, short.is_in_use)) }
-  } by {
-    draws_less_than_owed(flows, i)
-  }
-
+  proof draws_less_than_owed(flows)  // This is for `keeps_minimums`.
   flows
 }
 

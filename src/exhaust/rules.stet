@@ -61,11 +61,15 @@ pub spec fn uses_capacity_well(flows: [HoodFlow], capacity: Int) -> Bool {
 // Fumes build up in a hood that is below its minimum, so that only happens if the fan is too small.
 pub spec fn keeps_minimums(flows: [HoodFlow], capacity: Int) -> Bool {
   every short in flows {
-    if short.drawn < short.minimum { capacity < flows.sum(flow => owed(flow, short.is_in_use)) }
+    if short.drawn < short.minimum { capacity < flows.sum(other => owed(other, short)) }
   }
 }
 
-// What the fan has to cover before the hoods in use, or the idle ones, can all have their minimums.
-spec fn owed(flow: HoodFlow, is_in_use: Bool) -> Int {
-  if flow.is_in_use == is_in_use { flow.minimum } else if flow.is_in_use { flow.needed } else { 0 }
+// What the fan has to give `other` before `short` is sure of its minimum.
+spec fn owed(other: HoodFlow, short: HoodFlow) -> Int {
+  match (other.is_in_use, short.is_in_use) {
+    (true, true) | (false, false) => other.minimum  // They get their minimums in the same round.
+    (true, false) => other.needed  // A hood in use is served in full before an idle one.
+    (false, true) => 0  // An idle hood waits for one in use.
+  }
 }

@@ -16,24 +16,21 @@ spec fn was_served(
     and (now.drawn == now.goal(round) or left == 0)
 }
 
-// While a hood is below its minimum, it draws less than it's owed, and no other draws more.
-proof fn draws_less_than_owed(flows: [HoodFlow], at: Int) {
-  require 0 <= at < flows.size
+// While a hood is below its minimum, it draws less than it's owed, and no other draws more. The fan
+// has nothing left then, so this gives `keeps_minimums`.
+proof fn draws_less_than_owed(flows: [HoodFlow]) {
   require every flow in flows { max(flow.drawn, flow.minimum) <= flow.needed }
   require serves_in_use_first(flows) and serves_minimums_first(flows)
-  claim if flows[at].drawn < flows[at].minimum {
-    total_drawn(flows) < flows.sum(flow => owed(flow, flows[at].is_in_use))
-  }
-
-  short = flows[at]
-  if short.drawn < short.minimum {
+  claim every at, short in flows {
+    if short.drawn < short.minimum { total_drawn(flows) < flows.sum(other => owed(other, short)) }
+  } by {
     // The other hoods together draw no more than they're owed.
-    sum_le(flows.without(at), flow => Int(flow.drawn), flow => owed(flow, short.is_in_use))
+    sum_le(flows.without(at), other => Int(other.drawn), other => owed(other, short))
 
     // Adding this one to what is drawn...
-    sum_without(flows, at, flow => Int(flow.drawn))
+    sum_without(flows, at, other => Int(other.drawn))
 
     // ...adds less than it does to what is owed.
-    sum_without(flows, at, flow => owed(flow, short.is_in_use))
+    sum_without(flows, at, other => owed(other, short))
   }
 }
