@@ -11,13 +11,12 @@ pub type Outcome =
   | unsafe_flow
   | only_with_drill_off
 
-// Each Map goes from an address to its register's value.
 pub data Model {
   suite: Suite,
-  holding: Map<Int, Int>,
-  input: Map<Int, Int>,
+  holding: Map<Int, Int>,  // Each holding register's value, by its address.
+  input: Map<Int, Int>,  // Each input register's value, by its address.
   air: Airflow = Airflow { rooms: [], flows: [] },  // This is before any rounding.
-  stuck_supplies: Map<Int, F64> = Map(),
+  stuck_supplies: Map<Int, F64> = Map(),  // Where each valve last stuck, by its room.
   event_count: Int = 0,
 }
 
@@ -49,14 +48,14 @@ pub fn Model.write(edit self, start: Int, values: [u16]) -> Outcome {
   for offset, value in values {
     address = start + offset
     if value > @greatest_value(address) { return :bad_value }
-    if value != @setting(address) { changed.push(address) }
+    if value != @held(address) { changed.push(address) }
     next.holding[address] = value
   }
 
   first = changed.first() else return :accepted
   for i in 0..@suite.rooms.size {
     if next.failure(6000 + i) == 1 and @failure(6000 + i) != 1 {
-      next.stuck_supplies[2000 + i] = @air.rooms[i].supply
+      next.stuck_supplies[i] = @air.rooms[i].supply
     }
   }
 
@@ -74,7 +73,7 @@ pub fn Model.write(edit self, start: Int, values: [u16]) -> Outcome {
   }
 
   next.event_count += 1
-  event = [0, next.event_count, first, @setting(first), next.setting(first), changed.size]
+  event = [0, next.event_count, first, @held(first), next.held(first), changed.size]
   put(edit next.input, 10, event)
   for i in 0..@suite.doorways.size {
     if next.reading(7000 + i) == 2 and @reading(7000 + i) != 2 {
@@ -92,13 +91,25 @@ fn put(edit registers: Map<Int, Int>, start: Int, values: [Int]) {
   for offset, value in values { registers[start + offset] = value.floor_mod(65_536) }
 }
 
-fn Model.setting(self, address: Int) -> Int { @holding.get(address) else panic("no such setting") }
+// Returns what a holding register holds, whether it's a setting or a failure.
+fn Model.held(self, address: Int) -> Int { @holding.get(address) else panic("no such register") }
 
 fn Model.reading(self, address: Int) -> Int { @input.get(address) else panic("no such reading") }
 
-fn Model.failure(self, address: Int) -> Int { @setting(5000) * @setting(address) }
+fn Model.is_drill_on(self) -> Bool { @held(5000) == 1 }
 
-fn Model.badness(self, doorway: Int) -> Int { [1, 0, 2][@reading(7000 + doorway)] }
+// Returns what a failure's register holds while it acts, and otherwise 0.
+fn Model.failure(self, address: Int) -> Int {
+  if @is_drill_on() { @held(address) } else { 0 }
+}
+
+fn Model.badness(self, doorway: Int) -> Int {
+  match @reading(7000 + doorway) {
+    1 => 0     // Clean to dirty is best,
+    0 => 1     // then still,
+    else => 2  // then reversed.
+  }
+}
 
 fn Model.greatest_value(self, address: Int) -> Int {
   match address / 1000 {
@@ -137,27 +148,24 @@ fn Model.settle(edit self) -> Outcome {
 
   put(edit @input, 9000, containment_alarms)
   @input[3] = containment_alarms.sum()
-  if @setting(5000) == 0 and containment_alarms.has(1) { :unsafe_flow } else { :accepted }
+  if not @is_drill_on() and containment_alarms.has(1) { :unsafe_flow } else { :accepted }
 }
 
 fn Model.share_exhaust(edit self) {
-  @input[4] = @setting(0) - (@setting(0) * @failure(5001)).ceil_div(100)
+  @input[4] = @held(0) - (@held(0) * @failure(5001)).ceil_div(100)
   var in_use = List<Int>(), idle = List<Int>()
   for i, hood in copy @suite.hoods {
-    mm3_per_second = hood.width_mm * @setting(2000 + i) * hood.face_velocity.units * 10
+    mm3_per_second = hood.width_mm * @held(2000 + i) * hood.face_velocity.units * 10
     @input[4000 + i] = max(mm3_per_second.ceil_div(1_000_000), Int(hood.min_exhaust))
-    if @setting(3000 + i) == 1 { in_use.push(i) } else { idle.push(i) }
+    if @held(3000 + i) == 1 { in_use.push(i) } else { idle.push(i) }
   }
 
-  // All of the hoods share the two rounds, except where that would break rule 3.
-  _ = @share_in_two_rounds(in_use + idle, @reading(4))
-  if in_use.any(i => @reading(6000 + i) == 1) and idle.any(i => @reading(5000 + i) > 0) {
-    left = @share_in_two_rounds(in_use, @reading(4))
-    _ = @share_in_two_rounds(idle, left)
-  }
+  // The hoods in use share the fan, and then the idle ones share the rest.
+  rest = @share_in_two_rounds(in_use, @reading(4))
+  _ = @share_in_two_rounds(idle, rest)
 }
 
-// Returns what is left over.
+// Gives each hood its minimum, and then tops each up to what it needs. Returns what is left over.
 fn Model.share_in_two_rounds(edit self, hoods: [Int], capacity: Int) -> Int {
   var spare = capacity
   for i in hoods {
@@ -183,26 +191,30 @@ fn Model.ducts(self) -> List<Ducts> {
       if hood.room == index { exhaust += @reading(5000 + i) }
     }
 
-    supplies: List<F64> = match @failure(6000 + index) {
-      0 => [F64(room.min_supply), F64(room.max_supply)]
-      1 => [@stuck_supplies.get(2000 + index) else panic("it never stuck")]
-      2 => [0]
-      else => [F64(room.max_supply)]
-    }
-
+    failed_supply = @failed_supply(index)
     Ducts {
-      setpoint: F64(i16.wrap(@setting(1000 + index))) / 10,
-      min_supply: supplies[0],
-      max_supply: supplies[supplies.size - 1],
+      setpoint: F64(i16.wrap(@held(1000 + index))) / 10,
+      min_supply: failed_supply else F64(room.min_supply),
+      max_supply: failed_supply else F64(room.max_supply),
       exhaust: F64(exhaust),
     }
   })
 }
 
+// Returns what a room's valve supplies if it's stuck, shut or wide open, and none if it works.
+fn Model.failed_supply(self, room: Int) -> F64? {
+  match @failure(6000 + room) {
+    0 => none
+    1 => @stuck_supplies.get(room) else panic("it never stuck")
+    2 => 0
+    else => F64(@suite.rooms[room].max_supply)
+  }
+}
+
 fn Model.openings(self) -> List<Opening> {
   List.filled_by(@suite.doorways.size, i => {
     doorway = @suite.doorways[i]
-    area_cm2 = F64(max(@setting(4000 + i), @failure(8000 + i)) * doorway.door_cm2 + doorway.gap_cm2)
+    area_cm2 = F64(max(@held(4000 + i), @failure(8000 + i)) * doorway.door_cm2 + doorway.gap_cm2)
     Opening { from: doorway.clean, to: doorway.dirty, area_cm2 }
   })
 }
