@@ -111,28 +111,28 @@ fn expect_rules_kept(state: Simulation) {
   for doorway in 0..state.suite.doorways.size { expect_flow_follows_pressure(state, doorway) }
 }
 
-fn expect_causes_right(before: Simulation, after: Simulation) {
+// Where a doorway's register in the block at `watched` has come to read `value`, its six in the
+// block at `causes` show the latest event. At every other doorway they're as they were.
+fn expect_causes_right(
+  before: Simulation,
+  after: Simulation,
+  watched: Size,
+  value: Int,
+  causes: Size,
+) {
   for i in 0..after.suite.doorways.size {
-    has_reversed = input(after, 7000 + i) == 2 and input(before, 7000 + i) != 2
-    cause = if has_reversed { event_at(after, 10) } else { event_at(before, 10_000 + 6 * i) }
-    expect event_at(after, 10_000 + 6 * i) == cause
+    has_started = input(after, watched + i) == value and input(before, watched + i) != value
+    cause = if has_started { event_at(after, 10) } else { event_at(before, causes + 6 * i) }
+    expect event_at(after, causes + 6 * i) == cause
   }
 }
 
-// Only a failure raises a containment alarm or reverses a protected doorway, and that alarm names
-// its event.
+// Only a failure raises a containment alarm or reverses a protected doorway.
 fn expect_containment_alarms_right(before: Simulation, after: Simulation, is_setting: Bool) {
   for i, doorway in after.suite.doorways {
     is_raised = input(after, 9000 + i) == 1
     expect is_raised == (doorway.is_protected and input(after, 7000 + i) != 1)
-
-    cause = event_at(after, 20_000 + 6 * i)
-    if is_raised and input(before, 9000 + i) == 0 {
-      expect not is_setting and cause == event_at(after, 10)
-    } else {
-      expect cause == event_at(before, 20_000 + 6 * i)
-    }
-
+    if is_setting and is_raised { expect input(before, 9000 + i) == 1 }
     if is_setting and doorway.is_protected and input(after, 7000 + i) == 2 {
       expect input(before, 7000 + i) == 2
     }
@@ -142,12 +142,21 @@ fn expect_containment_alarms_right(before: Simulation, after: Simulation, is_set
 // A few writes run past the end of their block.
 fn draw_write(edit rng: random.Rng, suite: Suite, has_drills: Bool) -> (u16, List<u16>) {
   (rooms, hoods, doorways) = (suite.rooms.size, suite.hoods.size, suite.doorways.size)
-  sizes = [1, rooms, hoods, hoods, doorways, 2, rooms, rooms, doorways]
-  block = rng.below(if has_drills { sizes.size } else { 5 })
-  size = sizes[block]
+
+  // These are the start and the size of each block in README.md's two tables of holding registers.
+  settings: List<(Int, Int)> = [
+    (0, 1),
+    (1000, rooms),
+    (2000, hoods),
+    (3000, hoods),
+    (4000, doorways),
+  ]
+  failures: List<(Int, Int)> = [(5000, 2), (6000, rooms), (7000, rooms), (8000, doorways)]
+  blocks = if has_drills { settings + failures } else { settings }
+  (block_start, size) = blocks[rng.below(blocks.size)]
   end = if size == 0 or rng.chance(0.05) { size + 1 } else { size }
   offset = rng.below(end)
-  start = 1000 * block + offset
+  start = block_start + offset
   count = 1 + rng.below(end - offset)
   (u16(start), List.filled_by(count, i => u16.wrap(draw_value(edit rng, suite, start + i))))
 }
@@ -221,7 +230,8 @@ fn write_at_random(
 
     for i, value in values { expect holding_registers.value_at(state, start + i) == value }
     expect_rules_kept(state)
-    expect_causes_right(before, state)
+    expect_causes_right(before, state, watched: 7000, value: 2, causes: 10_000)
+    expect_causes_right(before, state, watched: 9000, value: 1, causes: 20_000)
     expect_containment_alarms_right(before, state, is_setting: start < 5000)
   }
 
