@@ -2,8 +2,8 @@
 import graph
 import json { Json }
 import ./suite {
-  Decipascals, Doorway, FaceVelocity, GapArea, Hood, HoodWidth, LitersPerSecond, Name, Room,
-  SashHeight, Space, Suite, max_items, max_name_bytes, max_rooms,
+  Decipascals, Doorway, FaceVelocity, GapArea, Hood, HoodWidth, LitersPerSecond, Room, SashHeight,
+  Space, Suite, max_items, max_name_bytes, max_rooms,
 }
 
 const outside_name = "outside"
@@ -29,7 +29,7 @@ data DoorwayEntry {
 }
 
 data HoodEntry {
-  name: Text,
+  name: Text,  // This is only for the file's readers.
   room: Text,
   width_mm: HoodWidth,
   max_sash_mm: SashHeight,
@@ -91,7 +91,6 @@ pub fn Description.to_suite(self) -> Suite fails Mistake {
 fn to_room(entry: RoomEntry) -> Room fails Mistake {
   if entry.min_supply_lps > entry.max_supply_lps { fail Mistake.empty_supply_range(entry.name) }
   Room {
-    name: shortened(entry.name),
     initial_setpoint: Decipascals(entry.setpoint_pa.units),
     min_supply: entry.min_supply_lps,
     max_supply: entry.max_supply_lps,
@@ -102,7 +101,7 @@ fn to_room(entry: RoomEntry) -> Room fails Mistake {
 fn Description.to_doorway(self, entry: DoorwayEntry) -> Doorway fails Mistake {
   if entry.clean == entry.dirty { fail Mistake.same_sides(entry.name) }
   Doorway {
-    name: shortened(entry.name),
+    name: entry.name.first_bytes(max_name_bytes),
     clean: @space_named(entry.clean),
     dirty: @space_named(entry.dirty),
     gap_cm2: entry.gap_cm2,
@@ -113,7 +112,6 @@ fn Description.to_doorway(self, entry: DoorwayEntry) -> Doorway fails Mistake {
 
 fn Description.to_hood(self, entry: HoodEntry) -> Hood fails Mistake {
   Hood {
-    name: shortened(entry.name),
     room: @room_named(entry.room),
     width_mm: entry.width_mm,
     max_sash_mm: entry.max_sash_mm,
@@ -121,9 +119,6 @@ fn Description.to_hood(self, entry: HoodEntry) -> Hood fails Mistake {
     min_exhaust: entry.min_exhaust_lps,
   }
 }
-
-// A description's names may be of any length. Rooms are told apart and looked up by the whole name.
-fn shortened(name: Str) -> Name { name.first_bytes(max_name_bytes) }
 
 fn Description.space_named(self, name: Str) -> Space fails Mistake {
   if name == outside_name { :outside } else { :room(@room_named(name)) }

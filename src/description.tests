@@ -20,31 +20,34 @@ test "rooms are told apart by their whole names, however long" {
   expect described.doorways[3].clean == :room(1) and described.doorways[3].dirty == :room(2)
 }
 
-fn name_of(space: Space, rooms: [Room]) -> Text {
-  if space is :room(room) { rooms[room].name } else { "outside" }
+fn name_of(space: Space) -> Text {
+  if space is :room(room) { "room {room}" } else { "outside" }
 }
 
 fn describe(drawn: Suite) -> Description {
   Description {
     exhaust_capacity_lps: drawn.initial_exhaust_capacity,
-    rooms: drawn.rooms.map(room => RoomEntry {
-      name: room.name,
-      setpoint_pa: Setpoint(Pascals.units(room.initial_setpoint)),
-      min_supply_lps: room.min_supply,
-      max_supply_lps: room.max_supply,
-      general_exhaust_lps: room.general_exhaust,
+    rooms: List.filled_by(drawn.rooms.size, i => {
+      room = drawn.rooms[i]
+      RoomEntry {
+        name: name_of(:room(i)),
+        setpoint_pa: Setpoint(Pascals.units(room.initial_setpoint)),
+        min_supply_lps: room.min_supply,
+        max_supply_lps: room.max_supply,
+        general_exhaust_lps: room.general_exhaust,
+      }
     }),
     doorways: drawn.doorways.map(doorway => DoorwayEntry {
       name: doorway.name,
-      clean: name_of(doorway.clean, drawn.rooms),
-      dirty: name_of(doorway.dirty, drawn.rooms),
+      clean: name_of(doorway.clean),
+      dirty: name_of(doorway.dirty),
       gap_cm2: doorway.gap_cm2,
       door_cm2: doorway.door_cm2,
       protected: doorway.is_protected,
     }),
     hoods: drawn.hoods.map(hood => HoodEntry {
-      name: hood.name,
-      room: drawn.rooms[hood.room].name,
+      name: "hood",
+      room: name_of(:room(hood.room)),
       width_mm: hood.width_mm,
       max_sash_mm: hood.max_sash_mm,
       face_velocity_mps: hood.face_velocity,

@@ -1,6 +1,5 @@
 // Each millimeter of this hood's sash needs half a liter a second.
 const sample = Hood {
-  name: "hood",
   room: 0,
   width_mm: 1_000,
   max_sash_mm: 600,

@@ -32,7 +32,7 @@ pub fn draw_setpoint(edit rng: random.Rng) -> Decipascals {
 
 // Draws a suite that a file could describe, though the server may refuse to start with it.
 pub fn draw_suite(edit rng: random.Rng) -> Suite {
-  rooms = List.filled_by(Size(rng.between(1, 8)), i => draw_room(edit rng, "room {i}"))
+  rooms = List.filled_by(Size(rng.between(1, 8)), _ => draw_room(edit rng))
   var doorways = List<Doorway>()
   for room in 0..rooms.size {
     for _ in 0..=rng.below(3) {
@@ -41,7 +41,7 @@ pub fn draw_suite(edit rng: random.Rng) -> Suite {
   }
 
   rng.shuffle(edit doorways)
-  hoods = List.filled_by(rng.below(13), i => draw_hood(edit rng, "hood {i}", rooms.size))
+  hoods = List.filled_by(rng.below(13), _ => draw_hood(edit rng, rooms.size))
   Suite {
     initial_exhaust_capacity: u16(draw_number(edit rng, 0, 3_000, 65_535)),
     rooms,
@@ -50,10 +50,9 @@ pub fn draw_suite(edit rng: random.Rng) -> Suite {
   }
 }
 
-fn draw_room(edit rng: random.Rng, name: Str) -> Room {
+fn draw_room(edit rng: random.Rng) -> Room {
   min_supply = draw_number(edit rng, 0, 100, 2_000)
   Room {
-    name,
     initial_setpoint: draw_setpoint(edit rng),
     min_supply: u16(min_supply),
     max_supply: u16(draw_number(edit rng, min_supply, 2_000, 65_535)),
@@ -76,9 +75,8 @@ fn draw_doorway(edit rng: random.Rng, name: Str, room: Size) -> Doorway {
   }
 }
 
-fn draw_hood(edit rng: random.Rng, name: Str, room_count: Size) -> Hood {
+fn draw_hood(edit rng: random.Rng, room_count: Size) -> Hood {
   Hood {
-    name,
     room: rng.below(room_count),
     width_mm: HoodWidth(draw_number(edit rng, 1, 2_500, 10_000)),
     max_sash_mm: SashHeight(draw_number(edit rng, 0, 900, 3_000)),

@@ -20,15 +20,15 @@ pub type FaceVelocity = MetersPerSecond where 0.01 <= it <= 2
 // Every door leaks a little, since a sealed room would have no steady pressure.
 pub type GapArea = u16 where it >= 1
 
-// A name here is only for the log, which shows its first 1,000 bytes and marks it if it has more.
-// Keeping little more than that lets a request copy one within its connection's memory limit.
+// A doorway's name is kept for the log of a refusal, which shows its first 1,000 bytes and marks it
+// if it has more. Keeping little more than that lets a request copy it within its connection's
+// memory limit.
 pub const max_name_bytes = 1_024
 pub type Name = Text where it.size <= max_name_bytes
 
 pub type Space = outside | room(Size)
 
 pub data Room {
-  name: Name,
   initial_setpoint: Decipascals,
   min_supply: LitersPerSecond,
   max_supply: LitersPerSecond,
@@ -45,7 +45,6 @@ pub data Doorway {
 }
 
 pub data Hood {
-  name: Name,
   room: Size,
   width_mm: HoodWidth,
   max_sash_mm: SashHeight,
