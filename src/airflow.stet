@@ -28,7 +28,7 @@ const pressure_tolerance = 0.001
 // Each round about halves the error, so this many more take balanced air down to rounding errors.
 const refining_rounds = 40
 
-// The slowest suite that a search has found, a row of 100 rooms, takes 365.
+// The slowest suite that a search has found, a row of 100 rooms, takes 381.
 const max_rounds = 500
 
 pub data Ducts { setpoint: F64, min_supply: F64, max_supply: F64, exhaust: F64 }

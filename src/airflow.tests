@@ -108,7 +108,9 @@ fn try_suite(seed: u64, room_count: Size, have_valves_failed: Bool = false) -> B
 
   if have_valves_failed {
     for i, air in solve(rooms, openings).rooms {
-      supply = [air.supply.round(), 0, rooms[i].max_supply][rng.below(3)]
+      // A valve sticks at its exact supply, and may be a little off once a setting has changed.
+      // The others are shut or wide open.
+      supply = [air.supply, air.supply.round(), 0, rooms[i].max_supply][rng.below(4)]
       rooms[i] = Ducts { ..rooms[i], min_supply: supply, max_supply: supply }
     }
   }
