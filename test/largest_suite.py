@@ -1,5 +1,8 @@
 #!/usr/bin/env python3
-"""Runs the built server on the largest suite, with several clients and the largest requests."""
+"""Runs the built server on the largest suite, with several clients and the largest requests.
+
+Each check gets a fresh server, and sets up the state that it needs.
+"""
 import json
 import os
 import socket
@@ -10,6 +13,7 @@ from concurrent.futures import ThreadPoolExecutor
 
 ROOMS, HOODS, DOORWAYS = 100, 1000, 1000
 MAX_READ, MAX_WRITE = 125, 123
+IDLE_HOODS = HOODS - MAX_WRITE  # `make_busy` puts the rest in use.
 CAPACITY = 30_000
 STUCK, SHUT, WIDE_OPEN = 1, 2, 3
 PORT = int(os.environ["PORT"])
@@ -79,43 +83,59 @@ def move_sashes_together(when):
     print(f"100 writes {when} took {time.monotonic() - started:.2f} s")
 
 
-def check_server():
-    client = Client()
-    assert client.read_input(0, 3) == [ROOMS, HOODS, DOORWAYS]
-    assert client.write(3000 + HOODS - MAX_WRITE, [1] * MAX_WRITE)
+def make_busy(client):
+    """Puts the last hoods in use, opens the last doors and raises the first, idle hoods' sashes."""
+    assert client.write(3000 + IDLE_HOODS, [1] * MAX_WRITE)
     assert client.write(4000 + DOORWAYS - MAX_WRITE, [1] * MAX_WRITE)
-    move_sashes_together("with the drill off")
+    assert client.write(2000, [400] * MAX_WRITE)
 
+
+def assert_only_idle_hoods_starve(client):
     needed, drawn, alarms = (client.read_input(start, HOODS) for start in (4000, 5000, 6000))
     assert sum(drawn) == CAPACITY
     assert alarms == [int(got < need) for got, need in zip(drawn, needed)]
-    assert any(alarms) and not any(alarms[-MAX_WRITE:])
+    assert any(alarms) and not any(alarms[IDLE_HOODS:])
 
+
+def assert_only_unprotected_doorways_reverse(client):
     directions = client.read_input(7000, DOORWAYS)
     causes = client.read_input(10_000, 6 * DOORWAYS)
     assert directions[:ROOMS] == [1] * ROOMS and 2 in directions
     assert any(causes) and not any(causes[:6 * ROOMS])
 
-    assert client.write(0, [0])
+
+def check_counts(client):
+    assert client.read_input(0, 3) == [ROOMS, HOODS, DOORWAYS]
+
+
+def check_many_writers(client):
+    make_busy(client)
+    move_sashes_together("with the drill off")
+    assert_only_idle_hoods_starve(client)
+    assert_only_unprotected_doorways_reverse(client)
+
+
+def check_refusal(client):
+    make_busy(client)
+    assert client.write(0, [0])  # With no hood drawing, the valves can raise the pressures.
     pressures = client.read_input(1000, ROOMS)
     assert not client.write(1000, [100] * ROOMS)
     assert client.read_input(1000, ROOMS) == pressures
 
 
-def check_shortage():
-    client = Client()
-    idle = HOODS - MAX_WRITE
-    assert client.write(2000 + idle, [100] * MAX_WRITE)  # Each hood in use now needs 60.
+def check_shortage(client):
+    make_busy(client)
+    assert client.write(2000 + IDLE_HOODS, [100] * MAX_WRITE)  # Each hood in use now needs 60.
 
     assert client.write(0, [20 * MAX_WRITE + 41])
-    assert client.read_input(5000, HOODS) == [0] * idle + [60, 21] + [20] * (MAX_WRITE - 2)
-    assert client.write(0, [60 * MAX_WRITE + 20 * idle + 1])
-    assert client.read_input(5000, HOODS) == [21] + [20] * (idle - 1) + [60] * MAX_WRITE
-    assert client.write(2000 + idle, [0] * MAX_WRITE)
+    assert client.read_input(5000, HOODS) == [0] * IDLE_HOODS + [60, 21] + [20] * (MAX_WRITE - 2)
+    assert client.write(0, [60 * MAX_WRITE + 20 * IDLE_HOODS + 1])
+    assert client.read_input(5000, HOODS) == [21] + [20] * (IDLE_HOODS - 1) + [60] * MAX_WRITE
 
 
-def check_sticking():
-    client = Client()
+def check_sticking(client):
+    make_busy(client)
+    assert client.write(0, [24_921])  # The valves stick during a deep shortage.
 
     def air():
         return ([client.read_input(start, ROOMS) for start in (1000, 2000)]
@@ -129,9 +149,8 @@ def check_sticking():
     assert client.write(5000, [0])
 
 
-def check_drill():
-    client = Client()
-    assert client.write(0, [CAPACITY]) and client.write(2000, [400] * MAX_WRITE)
+def check_drill(client):
+    make_busy(client)
     pressures, flows = client.read_input(1000, ROOMS), client.read_input(8000, DOORWAYS)
     supplies = client.read_input(2000, ROOMS)
 
@@ -140,7 +159,7 @@ def check_drill():
     for first in range(ROOMS, DOORWAYS, MAX_WRITE):
         assert client.write(8000 + first, [1] * min(MAX_WRITE, DOORWAYS - first))
 
-    # The last doors are open already, and this write runs on from them into the drill's registers.
+    # `make_busy` opened the last doors. This write runs on from them into the drill's registers.
     assert client.write(5002 - MAX_WRITE, [1] * (MAX_WRITE - 1) + [50])
     start = client.read_input(10, 6)
     assert start[2:] == [5000, 0, 1, 2]
@@ -159,17 +178,20 @@ def check_drill():
     assert client.read_input(8000, DOORWAYS) == flows
 
 
+def run_on_fresh_server(check):
+    command = [os.environ["PROGRAM"], "--listen", f"127.0.0.1:{PORT}", "--suite", "suite.json"]
+    with subprocess.Popen(command, stdout=subprocess.PIPE) as server:
+        try:
+            assert server.stdout.readline().startswith(b"listening on"), "the server didn't start"
+            check(Client())
+        finally:
+            server.terminate()
+    assert server.returncode == 0, "the server didn't stop cleanly"
+
+
 with open("suite.json", "w") as file:
     json.dump(describe_suite(), file)
 
-command = [os.environ["PROGRAM"], "--listen", f"127.0.0.1:{PORT}", "--suite", "suite.json"]
-with subprocess.Popen(command, stdout=subprocess.PIPE) as server:
-    try:
-        assert server.stdout.readline().startswith(b"listening on"), "the server didn't start"
-        check_server()
-        check_shortage()
-        check_sticking()
-        check_drill()
-    finally:
-        server.terminate()
-assert server.returncode == 0, "the server didn't stop cleanly"
+for check in (check_counts, check_many_writers, check_refusal, check_shortage, check_sticking,
+              check_drill):
+    run_on_fresh_server(check)
