@@ -1,20 +1,38 @@
 # Fume Hood Pressure Suite
 
-A Modbus TCP server that simulates the airflow in a suite of laboratories. You describe the rooms,
-doorways and fume hoods in a file. Your building software then moves sashes, opens doors and changes
-setpoints. After each write the server shares out the exhaust, sets the supply valves and solves the
-leakage between rooms. It refuses a setting that would reverse the flow at a protected doorway.
-In a [drill](#failure-drills), fans, valves and doors fail, and such a doorway can raise an alarm.
+This program simulates the airflow in a suite of laboratories, so that you can try out a building's
+control software without the building. You describe the rooms, doorways and fume hoods in a file, and
+your software then reads and writes the simulation's registers over Modbus TCP.
+
+A **fume hood** is a cabinet that sucks air in from its room, so that the fumes inside it can't escape.
+Its **sash** is the sliding window at its front. The higher the sash is raised, the more air the hood
+has to draw, and all the hoods share one exhaust fan. Each room has a supply valve, which lets in fresh
+air to hold the room at its intended pressure. The differences in pressure push air through the
+doorways, and at a **protected** doorway it has to flow from the clean side to the dirty side.
+
+Your software can write two kinds of thing:
+
+- A **setting** is something that the building's operators choose, such as the height of a sash or a
+  room's intended pressure. One that would stop or reverse the air at a protected doorway is refused.
+- A **failure** is something that goes wrong, such as a stuck valve or a forced door. It acts only
+  during a [drill](#failure-drills). It may stop or reverse the air at a protected doorway, which then
+  raises its **containment alarm**.
+
+After each write, the server shares out the exhaust, sets the valves and solves the leakage between
+rooms. Its readings then show which way the air flows, and which write started any reversal.
 
 ## Running it
+
+Build the server, and start it on the example suite, which has four rooms and three hoods:
 
     stet build
     tmp/main --listen 127.0.0.1:5020 --suite examples/chemistry.json
 
 Modbus has no sign-in, so anyone who can reach that address can write.
 
-Any Modbus client will do. This one raises the prep hood's sash until air comes backward through
-the hatch, and then tries to raise it further:
+Any Modbus client will do. Run this one with Python 3, in another terminal. It raises the prep hood's
+sash until air comes backward through the hatch, which isn't protected, and then tries to raise it
+further. Function 6 writes a [register](#registers), and function 4 reads some.
 
 ```python
 import socket, struct
@@ -90,21 +108,21 @@ as one change.
 | 3000 + r | Supply valve: 0 holding the pressure, 1 fully open, 2 at its minimum, 3 a failure is acting on it |
 | 4000 + h | Exhaust needed, L/s |
 | 5000 + h | Exhaust drawn, L/s |
-| 6000 + h | Alarm: 1 while the hood draws less than it needs |
+| 6000 + h | Hood alarm: 1 while the hood draws less than it needs |
 | 7000 + d | Direction: 0 still, 1 clean to dirty, 2 reversed |
 | 8000 + d | Flow in that direction, L/s |
 | 9000 + d | Containment alarm: 1 while a protected doorway is still or reversed |
 | 10000 + 6d | The event that started the doorway's latest reversal, kept after that has ended |
-| 20000 + 6d | The event that last took the doorway's alarm from 0 to 1, kept after it clears |
+| 20000 + 6d | The event that last took the doorway's containment alarm from 0 to 1, kept after it clears |
 
 An **event** is an accepted write that changed something. It takes six registers: its number (high
 half, then low), the first holding register that it changed, that register's old and new values, and
 how many registers it changed. All six are 0 if there has been no such event.
 
 **Exceptions** are 1 for an unknown function, 2 for an address that isn't listed above, 3 for a bad
-value or count, and 4 for a refused write. The server's log gives the reason for each refusal, with
-the number and name of the doorway if one is at fault. A name may be of any length, and the log shows
-its first 1,000 bytes.
+value or count, and 4 for a refused write. A write that has both a bad address and a bad value gets 2.
+The server's log gives the reason for each refusal, with the number and name of the doorway if one is
+at fault. A name may be of any length, and the log shows its first 1,000 bytes.
 
 **The scale** is -3276.8 to 3276.7 Pa for a room, and up to 65,535 L/s for a doorway. Any write that
 would put a reading outside it is refused, even a failure.
@@ -143,7 +161,7 @@ within the solver's tolerance of 0.005 Pa and 0.005 L/s. So a reading can tip on
 is that close to the edge between two answers: halfway between two steps of its register, a flow of
 0.01 L/s for a direction or a containment alarm, or a working valve's limit for its state.
 
-A failure may stop or reverse the flow at a protected doorway, which raises that doorway's alarm. It's
+A failure may stop or reverse the flow at a protected doorway, which raises its containment alarm. It's
 refused only if a reading would go off scale. In the example, the synthesis valve can't be shut with
 both of that room's sashes right up, since the room would be at -3326.9 Pa.
 
@@ -154,102 +172,65 @@ During a drill, a valid setting is accepted exactly when both of these are true:
 2. It would be accepted with the drill off. If only this one fails, the log says `only with the drill
    off` before the reason.
 
-So your software can keep working while an alarm stands, and the drill can always be ended. In a suite
-of 1,000 doorways, one write can run from the last doors into 5000. If it changes a door, all of it is
-judged as a setting, and may be refused even if it would end the drill.
+So your software can keep working while a containment alarm stands, and the drill can always be ended.
+In a suite of 1,000 doorways, one write can run from the last doors into 5000. If it changes a door, all
+of it is judged as a setting, and may be refused even if it would end the drill.
 
-## The model
+## The model and its limits
 
 The flow through an opening is 0.0827 L/s for each cm², times the square root of the difference in
 pascals. Below 0.001 Pa it's proportional to the difference. A room's valve supplies whatever holds
 the setpoint. If that is outside its range, it stays at its limit, and the pressure moves until the
 leakage makes up the rest, as it does around a failed valve. Only steady states are simulated.
 
+A reading can be one step off where its true value is within the solver's tolerance of halfway between
+two steps. A valve that only just holds its setpoint at its limit may show either state.
+
+On the largest suite, a write takes 12 to 25 ms, depending on the machine, and the server uses about
+16 MB. A setting during a drill is solved twice, so it takes twice as long. The slowest of 400,000
+random suites took 0.4 s to solve, and other clients wait for that long.
+
 ## What's proved and what's tested
 
-The proofs hold for every suite and every series of writes, with three gaps that they all share:
-- They take the solver's pressures and flows as given. That those are right is only tested.
-- They say nothing about a request that panics, as one would if the solver didn't finish.
-- They cover decoding a request, carrying out a write, and working out one register. The server
-  around those is only tested.
+The three promises of [SPEC.md](SPEC.md) are proved, for every suite and every series of writes:
 
-Proved of writes:
-- A write is accepted exactly when it's valid and allowed. It's valid if each register exists and may
-  hold its value.
-  - If it leaves the drill off, it's allowed if every reading is on scale, and air flows from clean to
-    dirty at every protected doorway.
-  - If it leaves the drill on, a setting has to meet the [two conditions](#failure-drills), and a
-    failure only has to be on scale.
-- An invalid write is called a bad address if any of its registers is missing, and otherwise a bad
-  value.
-- A write that is refused leaves the simulation exactly as it was.
-- An accepted write sets the holding registers that it names, and no others. If it changes any, it's
-  the next event, and that event describes it.
-- No write changes the suite itself, such as which doorways are protected.
-- The pressures and flows are never left over from earlier settings or failures.
+1. **A setting that would reverse the air at a protected doorway is refused, and changes no register.**
+   Nor can a setting raise a containment alarm. With the drill off, every protected doorway shows air
+   flowing from clean to dirty.
+2. **When the exhaust runs short, hoods in use are served before idle ones.** No idle hood gets any
+   while a hood in use is short.
+3. **A starved hood always raises its own alarm.** That alarm reads 1 exactly when the hood draws less
+   than it needs.
 
-Proved of doorways:
-- With the drill off, every protected doorway shows air flowing from clean to dirty.
-- No write that changes a setting raises a containment alarm, or starts a reversal at a protected
-  doorway.
-- A doorway's containment alarm is raised exactly when it's protected and its air is still or
-  reversed. Input register 3 counts those alarms.
-- A doorway names the event that started its latest reversal, and the one that last raised its
-  containment alarm. Nothing else changes those registers, and a raised containment alarm always names
-  an event.
+The proofs take the solver's pressures and flows as given. So the first promise is kept by checking
+the solver's answer on every change, and what's proved is that no write gets past that check. They also
+say nothing about a request that panics, as one would if the solver couldn't balance the air.
 
-Proved of hoods:
-- A hood's need is the least flow that covers both its minimum and its face velocity. Its alarm is
-  raised exactly when it draws less than that.
-- The hoods never draw more than the available capacity, and none is short while some is spare.
-- No idle hood gets any exhaust while a hood in use is short.
-- Among the hoods in use, and among the idle ones, none gets more than its minimum while another is
-  below its own, or while an earlier one is short. None gets anything while an earlier one is below
-  its minimum.
-- Every hood in use has its minimum, if the available capacity covers all of their minimums. Every
-  idle hood has its own, if it covers the idle ones' minimums on top of what the hoods in use need.
+These are proved too:
 
-Proved of drills:
-- A valid write that starts at 5000 and ends the drill is never refused. Nor is one that only prepares
-  failures while the drill is off.
-- With the drill off, no capacity is lost, no valve has failed, and the prepared failures make no
-  difference to any pressure or flow. That every general exhaust then runs, and every door is as it
-  was set, is only tested.
-- A valve reads 3 exactly while a failure acts on it. Its supply then reads 0 if it's shut, and its
-  maximum if it's wide open. As it sticks and while it's stuck, its supply doesn't change by any
-  fraction, and nor does its supply reading. That the air around it stays as it was is only tested.
+- A write is accepted exactly when it's valid and this page's rules allow it, so writing 0 to 5000
+  always ends a drill. An accepted write sets only the registers that it names, and if it changes any,
+  it's the next event.
+- The exhaust is shared as [Shortages](#shortages) says. The fan is never overdrawn, and no hood is
+  short while some is spare.
+- A containment alarm is raised exactly when a protected doorway is still or reversed. Each doorway
+  names the events that started its latest reversal and its latest containment alarm.
+- A failed valve's supply reads as [Failure drills](#failure-drills) says, and a stuck one's doesn't
+  change by any fraction.
+- Each request is decoded as it was sent, each register shows the part of the simulation that the
+  tables give, and a write is confirmed only if it was accepted.
 
-Proved of requests:
-- Every well-formed request for function 3, 4, 6 or 16 is decoded as it was sent. Any other request
-  for one of those is called a bad value, and the rest an unknown function.
-- Each register shows what the tables above say, and no other address can be read.
-- A write is confirmed only if it was accepted.
+These are only tested:
 
-Checked at the start and on every change, since the solver isn't proved:
-- The air balances, or the solver doesn't answer.
-- The solver's answer obeys the rules for protected doorways. It's proved that no write gets past this
-  check.
+- The solver finishes, and its pressures and flows are right to 0.005 Pa and 0.005 L/s. It's compared
+  with cases worked by hand, and with random suites whose answer is known.
+- The solver is given the right setpoints, hood draws, doors and failures, and its answer becomes the
+  right readings and directions. Random writes to random suites are compared with a plain model, and
+  with the physical laws.
+- A write that only makes valves stick moves no air.
+- The description is read correctly, including which doorways it protects.
+- The server around all this works. That covers keeping an accepted write, answering a read with the
+  registers that it asked for, Modbus headers and exception numbers, the log, exit codes, timeouts,
+  memory, and clients that act at the same time.
 
-Only tested:
-- That the solver finishes, and that its pressures and flows are right. It's compared with cases
-  worked by hand, and with the physical laws on random suites, some of which have hundreds of equal
-  doors or no working valve. On random suites whose answer is known, it has to come within 0.005 Pa
-  and 0.005 L/s. A register can still be one step off where the true value is that close to halfway
-  between two, and a valve that just holds its setpoint at its limit may show either state.
-- That the solver is given the right setpoints, hood draws, doors and failures, and that its answer
-  becomes the right readings and directions. Random writes and drills on random suites are compared
-  with a plain model, which says how each has to end and what every register then holds. The model uses
-  the same solver, so the registers are also checked against the flow formula and the balance of air.
-- That a write which only makes valves stick moves no air. Valves are made to stick in random states of
-  random suites, and the readings are compared with the unrounded air from before.
-- Reading the description, including which doorways it protects, and the settings at the start.
-- That a read is answered with the registers that it asked for, from the right table, and that an
-  accepted write is kept for later requests.
-- Modbus headers, the exceptions' numbers, the log's reasons, timeouts, a full server, and clients
-  that act at the same time.
-- That a request stays within its connection's memory, even in the largest suite or with names of
-  millions of letters.
-
-On the largest suite, a write takes about 12 ms, and the server about 16 MB. A setting during a drill
-is solved twice, so it takes twice as long. The slowest of 400,000 random suites took 0.4 s to solve,
-and other clients wait for that long.
+`stet prove --thorough` runs the proofs, and `stet test --thorough --scripts` runs the tests.
