@@ -253,6 +253,7 @@ fn find_change(state: Simulation, start: u16, values: [u16]) -> Change? fails Ex
 
   var found: Change? = none
   for offset, value in values {
+    // `found` describes the part of the write that has been looked at so far.
     invariant if found is some(change) {
       describes(change, state.controls, start, values[..offset])
     } else {
