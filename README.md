@@ -202,9 +202,10 @@ The three promises of [SPEC.md](SPEC.md) are proved, for every suite and every s
 3. **A starved hood always raises its own alarm.** That alarm reads 1 exactly when the hood draws less
    than it needs.
 
-The proofs take the solver's pressures and flows as given. So the first promise is kept by checking
-the solver's answer on every change, and what's proved is that no write gets past that check. They also
-say nothing about a request that panics, as one would if the solver couldn't balance the air.
+The proofs take the solver's pressures, flows and directions as given. So the first promise is kept by
+checking the solver's answer on every change, and what's proved is that no write gets past that check.
+The proofs don't cover the server around the registers, or a request that panics, as one would if the
+solver couldn't balance the air.
 
 These are proved too:
 
